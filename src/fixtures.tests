@@ -1,0 +1,32 @@
+// Shapes that several modules' tests share.
+import math { tau }
+import ./outline { Outline, Point }
+
+pub fn mm(x: Int, y: Int) -> Point { Point { x: x * 1000, y: y * 1000 } }
+
+pub fn polygon(corners: [(Int, Int)]) -> Outline { Outline(corners.map(((x, y)) => mm(x, y))) }
+
+pub type Spoke = Int where 60 <= it <= 200
+
+// A star around the origin, with spokes of the given lengths in millimeters.
+pub fn star(spokes: [Spoke]) -> Outline {
+  Outline(List.filled_by(spokes.size, i => {
+    angle = tau * F64(i) / F64(spokes.size)
+    length = 1000.0 * F64(spokes[i])
+    Point.nearest(length * angle.cos(), length * angle.sin()) else panic("a spoke is short")
+  }))
+}
+
+// Decides "inside" in another way than the program does: by the angle that the rim sweeps.
+pub fn winds_around(outline: Outline, point: Point) -> Bool {
+  var angle = 0.0
+  for edge in outline.edges {
+    (ax, ay) = (edge.from.x - point.x, edge.from.y - point.y)
+    (bx, by) = (edge.to.x - point.x, edge.to.y - point.y)
+    (cross, dot) = (ax * by - ay * bx, ax * bx + ay * by)
+    if cross == 0 and dot <= 0 { return false }
+    angle += F64(cross).atan2(F64(dot))
+  }
+
+  angle.abs() > 1.0
+}

@@ -1,0 +1,112 @@
+// The rim of a drum, as a polygon. Its points are whole micrometers, so that "inside" has an exact
+// answer, and a picture can show the very numbers that were tested.
+
+pub const micrometers_per_mm = 1000.0
+
+// 100 m either way. The product of two differences then fits in an Int.
+const max_coordinate = 100_000_000
+
+pub type Coordinate = Int where -max_coordinate <= it <= max_coordinate
+pub data Point { x: Coordinate, y: Coordinate }
+
+// Rounds to whole micrometers. Returns none for a place that's out of range.
+pub fn Point.nearest(x: F64, y: F64) -> Point? {
+  Point {
+    x: try Coordinate.of(try x.round().to_int()),
+    y: try Coordinate.of(try y.round().to_int()),
+  }
+}
+
+pub data Edge { from: Point, to: Point }
+
+// Positive if the point is to the left of the edge, negative to its right, and 0 in line with it.
+fn Edge.side(self, point: Point) -> Int {
+  (@to.x - @from.x) * (point.y - @from.y) - (@to.y - @from.y) * (point.x - @from.x)
+}
+
+fn Edge.has(self, point: Point) -> Bool {
+  min(@from.y, @to.y) <= point.y <= max(@from.y, @to.y)
+    and min(@from.x, @to.x) <= point.x <= max(@from.x, @to.x)
+    and @side(point) == 0
+}
+
+// Whether a ray going right from the point crosses the edge. The edge's upper end is left out, so
+// that a ray through a corner counts it once.
+fn Edge.passes_right_of(self, point: Point) -> Bool {
+  if @from.y <= point.y < @to.y { return @side(point) > 0 }
+  @to.y <= point.y < @from.y and @side(point) < 0
+}
+
+fn Edge.straddles(self, other: Edge) -> Bool {
+  @side(other.from).sign() * @side(other.to).sign() < 0
+}
+
+fn Edge.meets(self, other: Edge) -> Bool {
+  @has(other.from)
+    or @has(other.to)
+    or other.has(@from)
+    or other.has(@to)
+    or (@straddles(other) and other.straddles(self))
+}
+
+fn Edge.length(self) -> F64 { F64(@to.x - @from.x).hypot(F64(@to.y - @from.y)) }
+
+// A closed line that never touches itself.
+pub type Outline {
+  pub readonly edges: List<Edge>,
+  pub readonly low: Point,   // The lower left corner of the box around it.
+  pub readonly high: Point,  // The upper right corner.
+}
+
+pub type OutlineError = too_few_points | touches_itself(near: Point)
+
+// Joins the points in order, and the last to the first. They may go around in either direction.
+pub fn Outline.new(points: [Point]) -> Outline {
+  edges = List
+    .filled_by(points.size, i => Edge { from: points[i], to: points[(i + 1) % points.size] })
+    .filter(edge => edge.from != edge.to)
+  if edges.size < 3 { fail OutlineError.too_few_points }
+  if first_contact(edges) is some(near) { fail OutlineError.touches_itself(near) }
+
+  var low = edges[0].from, high = edges[0].from
+  for edge in edges {
+    low = Point { x: min(low.x, edge.to.x), y: min(low.y, edge.to.y) }
+    high = Point { x: max(high.x, edge.to.x), y: max(high.y, edge.to.y) }
+  }
+
+  Outline { edges, low, high }
+}
+
+// Returns the start of an edge that doubles back, or meets one that isn't its neighbor.
+fn first_contact(edges: [Edge]) -> Point? {
+  for i, edge in edges {
+    next = edges[(i + 1) % edges.size]
+    if edge.has(next.to) or next.has(edge.from) { return next.from }
+    for j in i + 2..edges.size {
+      are_neighbors = i == 0 and j == edges.size - 1
+      if not are_neighbors and edge.meets(edges[j]) { return edges[j].from }
+    }
+  }
+
+  none
+}
+
+// A point on the rim itself isn't inside.
+pub fn Outline.contains(self, point: Point) -> Bool {
+  var is_inside = false
+  for edge in @edges {
+    if edge.has(point) { return false }
+    if edge.passes_right_of(point) { is_inside = not is_inside }
+  }
+
+  is_inside
+}
+
+// In square micrometers.
+pub fn Outline.area(self) -> F64 {
+  var twice = 0.0
+  for edge in @edges { twice += F64(edge.side(@low)) }
+  twice.abs() / 2.0
+}
+
+pub fn Outline.perimeter(self) -> F64 { @edges.sum(edge => edge.length()) }

@@ -1,0 +1,46 @@
+import ./fixtures { mm, polygon, winds_around }
+
+const notched = [(0, 0), (4, 0), (4, 4), (2, 2), (0, 4)]
+
+test "the rim and a notch are outside" {
+  outline = polygon(notched)
+  expect outline.contains(mm(1, 2)) and outline.contains(mm(3, 2))
+  expect not outline.contains(each(mm(2, 3), mm(2, 2), mm(0, 1), mm(2, 0), mm(-1, 4), mm(-1, 2)))
+}
+
+test "an outline is measured the same in either direction" {
+  outline = polygon(if each(true, false) { notched.reversed() } else { copy notched[..] })
+  expect outline.area() == 12e6
+  expect outline.perimeter().is_near(12_000.0 + 4000.0 * 2.0.sqrt(), 1e-6)
+  expect (outline.low, outline.high) == (mm(0, 0), mm(4, 4))
+}
+
+test "a repeated point is dropped" {
+  expect polygon([(0, 0), (4, 0), (4, 0), (0, 4), (0, 0)]).edges.size == 3
+}
+
+test "a line that can't be a rim is refused" {
+  expect polygon([]) fails :too_few_points
+  expect polygon([(0, 0), (1, 1), (1, 1)]) fails :too_few_points
+  expect polygon([(0, 0), (1, 0), (2, 0)]) fails :touches_itself(_)
+  expect polygon([(0, 0), (4, 4), (4, 0), (0, 4)]) fails :touches_itself(_)
+  expect polygon([(0, 0), (4, 0), (4, 4), (2, 0), (0, 4)]) fails :touches_itself(_)
+}
+
+// So few places make rays through corners and along edges common.
+type Small = Int where 0 <= it <= 5
+
+test "inside means that the rim winds around the point" (corners: [(Small, Small); 5]) {
+  outline = polygon(corners.map(((x, y)) => (2 * x, 2 * y))) catch _ { return }
+  for x in -1..=11 {
+    for y in -1..=11 {
+      expect outline.contains(mm(x, y)) == winds_around(outline, mm(x, y))
+    }
+  }
+}
+
+test "the largest outline doesn't overflow" {
+  outline = polygon([(-100_000, -100_000), (100_000, -100_000), (100_000, 100_000)])
+  expect outline.contains(mm(99_999, -99_999)) and not outline.contains(mm(-100_000, 100_000))
+  expect Point.nearest(each(1.1e8, F64.nan()), 0.0) is none
+}
