@@ -51,6 +51,13 @@ fn Edge.meets(self, other: Edge) -> Bool {
 
 fn Edge.length(self) -> F64 { F64(@to.x - @from.x).hypot(F64(@to.y - @from.y)) }
 
+fn Edge.distance_to(self, point: Point) -> F64 {
+  (dx, dy) = (F64(@to.x - @from.x), F64(@to.y - @from.y))
+  (x, y) = (F64(point.x - @from.x), F64(point.y - @from.y))
+  along = ((x * dx + y * dy) / (dx * dx + dy * dy)).clamp(0.0, 1.0)
+  (x - along * dx).hypot(y - along * dy)
+}
+
 // A closed line that never touches itself.
 pub type Outline {
   pub readonly edges: List<Edge>,
@@ -110,3 +117,10 @@ pub fn Outline.area(self) -> F64 {
 }
 
 pub fn Outline.perimeter(self) -> F64 { @edges.sum(edge => edge.length()) }
+
+// How far the point is from the nearest part of the rim.
+pub fn Outline.clearance(self, point: Point) -> F64 {
+  var nearest = F64.infinity()
+  for edge in @edges { nearest = min(nearest, edge.distance_to(point)) }
+  nearest
+}

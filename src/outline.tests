@@ -44,3 +44,8 @@ test "the largest outline doesn't overflow" {
   expect outline.contains(mm(99_999, -99_999)) and not outline.contains(mm(-100_000, 100_000))
   expect Point.nearest(each(1.1e8, F64.nan()), 0.0) is none
 }
+
+test "clearance is measured to the nearest edge or corner" {
+  expect polygon(notched).clearance(mm(1, 1)) == 1000.0
+  expect polygon(notched).clearance(Point { x: 2000, y: 1500 }) == 500.0
+}

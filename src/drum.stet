@@ -1,0 +1,141 @@
+// A drum, and the file that describes one. README.md has the format.
+import ./outline { Outline, Point, micrometers_per_mm }
+import ./shapes { Knot }
+
+// A mass, a size, a density or a tension. The range keeps every pitch finite and above zero.
+pub type Amount = F64 where 0.001 <= it <= 1e6
+
+// A round patch of something limp, such as putty or tuning paste.
+pub data Weight { center: Point, grams: Amount, width_mm: Amount }
+
+pub fn Weight.radius(self) -> F64 { @width_mm * micrometers_per_mm / 2.0 }
+
+// The driving spot and the whole of each weight are on the skin.
+pub type Drum {
+  pub readonly outline: Outline,
+  pub readonly drive: Point,
+  pub readonly weights: List<Weight>,
+  pub readonly density: Amount,  // in grams per square meter
+  pub readonly tension: Amount,  // in newtons per meter
+}
+
+// These suit an ordinary plastic head, and a blob of putty.
+const usual_density = 260.0
+const usual_tension = 3000.0
+const usual_weight_width_mm = 25.0
+
+// Something wrong with a drum file, or with one line of it.
+pub data Mistake { line: Int? = none, message: Text }
+
+fn mistake(message: Str) -> Mistake { Mistake { message } }
+
+table Keyword | operands: Str {
+  circle      | "DIAMETER"
+  ellipse     | "WIDTH HEIGHT"
+  rectangle   | "WIDTH HEIGHT"
+  corner      | "X Y"
+  curve       | "X Y"
+  drive       | "X Y"
+  weight      | "X Y GRAMS [WIDTH]"
+  skin        | "GRAMS_PER_SQUARE_METER"
+  tension     | "NEWTONS_PER_METER"
+}
+
+// What the lines so far have said. A weight comes with the number of its line.
+type Draft {
+  shape: List<Point>? = none,
+  knots: List<Knot> = [],
+  drive: Point? = none,
+  weights: List<(Int, Weight)> = [],
+  density: Amount? = none,
+  tension: Amount? = none,
+}
+
+pub fn parse(text: Str) -> Drum {
+  var draft = Draft {}
+  for index, line in text.trim_prefix("\u{feff}").lines() {
+    words = line.cut('#').0.words().list()
+    if words.is_empty() { continue }
+    draft.add(index + 1, words) catch e { fail Mistake { ..e, line: index + 1 } }
+  }
+
+  draft.finish()
+}
+
+fn Draft.add(edit self, line: Int, words: [Str]) {
+  keyword = Keyword.from_name(words[0]) else fail mistake(
+    "a line starts with one of: {Keyword.all.map(known => known.name).join(", ")}"
+  )
+
+  misuse = mistake("expected {keyword.name} {keyword.operands}")
+  numbers = words[1..].map(word => word.to_float() else fail misuse)
+  match (keyword, numbers[..]) {
+    (:circle, [width]) => set_once(edit @shape, shapes.ellipse(reach(width, width)), "outline")
+    (:ellipse, [width, height]) =>
+      set_once(edit @shape, shapes.ellipse(reach(width, height)), "outline")
+    (:rectangle, [width, height]) =>
+      set_once(edit @shape, shapes.rectangle(reach(width, height)), "outline")
+    (:corner | :curve, [x, y]) =>
+      @knots.push(Knot { at: point(x, y), is_smooth: keyword is :curve })
+    (:drive, [x, y]) => set_once(edit @drive, point(x, y), "driving spot")
+    (:weight, [x, y, grams]) => @weights.push((line, weight(x, y, grams, usual_weight_width_mm)))
+    (:weight, [x, y, grams, width]) => @weights.push((line, weight(x, y, grams, width)))
+    (:skin, [density]) => set_once(edit @density, amount(density), "skin")
+    (:tension, [tension]) => set_once(edit @tension, amount(tension), "tension")
+    else => fail misuse
+  }
+
+  if @shape is not none and not @knots.is_empty() { fail mistake("a drum has only one outline") }
+}
+
+fn set_once<T>(edit slot: T?, take value: T, name: Str) {
+  if slot is not none { fail mistake("a drum has only one {name}") }
+  slot = value
+}
+
+fn amount(number: F64) -> Amount {
+  Amount.of(number) else fail mistake("an amount has to be from 0.001 to 1,000,000")
+}
+
+const out_of_range = "the drum has to lie within 100,000 mm of 0 0"
+
+fn point(x_mm: F64, y_mm: F64) -> Point {
+  Point.nearest(x_mm * micrometers_per_mm, y_mm * micrometers_per_mm)
+    else fail mistake(out_of_range)
+}
+
+fn reach(width: F64, height: F64) -> Point { point(amount(width) / 2.0, amount(height) / 2.0) }
+
+fn weight(x: F64, y: F64, grams: F64, width: F64) -> Weight {
+  Weight { center: point(x, y), grams: amount(grams), width_mm: amount(width) }
+}
+
+fn Draft.finish(self) -> Drum {
+  points = @shape else shapes.through(@knots) else fail mistake(out_of_range)
+  outline = Outline(points) catch e {
+    fail mistake(match e {
+      :too_few_points => "the outline needs a shape, or at least three different points"
+      :touches_itself(near) => "the outline touches or crosses itself near {in_mm(near)}"
+    })
+  }
+
+  drive = @drive else fail mistake("the driving spot is missing: add a line such as drive 10 20")
+  if not outline.contains(drive) { fail mistake("the driving spot isn't inside the outline") }
+  for (line, patch) in @weights {
+    if not outline.contains(patch.center) or outline.clearance(patch.center) < patch.radius() {
+      fail Mistake { line, message: "this weight, {patch.width_mm} mm wide, isn't all on the skin" }
+    }
+  }
+
+  Drum {
+    outline,
+    drive,
+    weights: @weights.map(((_, patch)) => patch),
+    density: @density else usual_density,
+    tension: @tension else usual_tension,
+  }
+}
+
+fn in_mm(at: Point) -> Text {
+  "{F64(at.x) / micrometers_per_mm} {F64(at.y) / micrometers_per_mm}"
+}

@@ -1,0 +1,66 @@
+import ./fixtures { mm, polygon }
+
+test "a file gives the outline, the weights, the driving spot and the skin" {
+  drum = parse("""
+    # A triangle.
+    corner 0 0
+    corner 300 0   # The long side.
+    corner 0 200.0
+
+    weight 50 60 2.5
+    weight 100 20 1 40
+    drive\t70 30
+    skin 400
+    tension 2000
+    """)
+  expect drum.outline.edges == polygon([(0, 0), (300, 0), (0, 200)]).edges
+  expect drum.weights == [
+    Weight { center: mm(50, 60), grams: 2.5, width_mm: 25.0 },
+    Weight { center: mm(100, 20), grams: 1.0, width_mm: 40.0 },
+  ]
+  expect (drum.drive, drum.density, drum.tension) == (mm(70, 30), 400.0, 2000.0)
+}
+
+test "a ready-made shape is centered on 0 0" {
+  drum = parse("\u{feff}{each("ellipse", "rectangle")} 300 200\r\ndrive 0 0\r\n")
+  expect (drum.outline.low, drum.outline.high) == (mm(-150, -100), mm(150, 100))
+  expect (drum.density, drum.tension) == (260.0, 3000.0)
+}
+
+fn complaint(lines: Str) -> Text {
+  _ = parse(lines.replace("; ", "\n")) catch e {
+    return if e.line is some(line) { "{line}: {e.message}" } else { e.message }
+  }
+
+  "accepted"
+}
+
+expect complaint("square 5").starts_with("1: a line starts with one of: circle, ellipse, ")
+expect complaint("circle 9; drive 1") == "2: expected drive X Y"
+expect complaint("circle nan") == "1: expected circle DIAMETER"
+expect complaint("circle -9") == "1: an amount has to be from 0.001 to 1,000,000"
+expect complaint("weight 0 0 0") == "1: an amount has to be from 0.001 to 1,000,000"
+expect complaint("corner 1e9 0") == "1: the drum has to lie within 100,000 mm of 0 0"
+expect complaint("circle 9; circle 8") == "2: a drum has only one outline"
+expect complaint("curve 1 1; circle 8") == "2: a drum has only one outline"
+expect complaint("drive 0 0; drive 1 1") == "2: a drum has only one driving spot"
+expect complaint("") == "the outline needs a shape, or at least three different points"
+
+expect complaint("corner 0 0; corner 4 4; corner 4 0.5; corner 0 4")
+  == "the outline touches or crosses itself near 4 0.5"
+
+expect complaint("circle 9").starts_with("the driving spot is missing")
+expect complaint("circle 100; drive 50 0") == "the driving spot isn't inside the outline"
+
+expect complaint("circle 100; weight 40 0 1; drive 0 0")
+  == "2: this weight, 25 mm wide, isn't all on the skin"
+
+expect complaint("circle 100; weight 400 0 1; drive 0 0")
+  == "2: this weight, 25 mm wide, isn't all on the skin"
+
+expect complaint("circle 100; weight 40 0 1 15; drive 0 0") == "accepted"
+
+test "any numbers are accepted or refused without a panic" (lines: List<(Keyword, List<F64>)>) {
+  words = lines.map(((keyword, numbers)) => "{keyword.name} {numbers.map(n => "{n}").join(" ")}")
+  _ = complaint(words.join("\n"))
+}
