@@ -58,6 +58,16 @@ fn Edge.distance_to(self, point: Point) -> F64 {
   (x - along * dx).hypot(y - along * dy)
 }
 
+// How far to the right of the point the edge passes, at the point's height. A level edge has no
+// one answer, but its ends are also those of its neighbors.
+fn Edge.offset_from(self, point: Point) -> F64? {
+  if @from.y == @to.y or not (min(@from.y, @to.y) <= point.y <= max(@from.y, @to.y)) { return none }
+  F64(@side(point)) / F64(@to.y - @from.y)
+}
+
+fn Point.transposed(self) -> Point { Point { x: @y, y: @x } }
+fn Edge.transposed(self) -> Edge { Edge { from: @from.transposed(), to: @to.transposed() } }
+
 // A closed line that never touches itself.
 pub type Outline {
   pub readonly edges: List<Edge>,
@@ -123,4 +133,37 @@ pub fn Outline.clearance(self, point: Point) -> F64 {
   var nearest = F64.infinity()
   for edge in @edges { nearest = min(nearest, edge.distance_to(point)) }
   nearest
+}
+
+pub table Direction | dx: Int | dy: Int {
+  right             | 1       | 0
+  up                | 0       | 1
+  left              | -1      | 0
+  down              | 0       | -1
+}
+
+// How far one can go from a point inside before touching the rim.
+pub fn Outline.room(self, point: Point, toward: Direction) -> F64 {
+  var nearest = F64.infinity()
+  for edge in @edges {
+    offset = if toward.dy == 0 {
+      edge.offset_from(point)
+    } else {
+      edge.transposed().offset_from(point.transposed())
+    }
+
+    ahead = F64(toward.dx + toward.dy) * (offset else continue)
+    if ahead > 0.0 { nearest = min(nearest, ahead) }
+  }
+
+  nearest
+}
+
+// The stretches of the level line at height y that lie within the rim, from left to right.
+pub fn Outline.spans(self, y: Coordinate) -> List<(F64, F64)> {
+  crossings = @edges
+    .filter(edge => (edge.from.y <= y) != (edge.to.y <= y))
+    .filter_map(edge => edge.offset_from(Point { x: 0, y }))
+    .sorted_by(x => x)
+  List.filled_by(crossings.size / 2, i => (crossings[2 * i], crossings[2 * i + 1]))
 }

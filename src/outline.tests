@@ -49,3 +49,10 @@ test "clearance is measured to the nearest edge or corner" {
   expect polygon(notched).clearance(mm(1, 1)) == 1000.0
   expect polygon(notched).clearance(Point { x: 2000, y: 1500 }) == 500.0
 }
+
+test "room ends at the first touch of the rim, even at the tip of a notch" {
+  expect Direction.all.map(toward => polygon(notched).room(mm(1, 2), toward))
+    == [1000.0, 1000.0, 1000.0, 2000.0]
+}
+
+expect polygon(notched).spans(3000) == [(0.0, 1000.0), (3000.0, 4000.0)]

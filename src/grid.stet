@@ -1,0 +1,93 @@
+// A square grid laid over the skin. Only the points inside the outline are kept.
+import ./outline { Direction, Outline, Point }
+
+// What's next to a node: another node, or the rim at this fraction of the spacing. Knowing the
+// fraction keeps a slanted or curved rim from acting like a staircase.
+pub type Arm = node(Size) | rim(F64)
+
+// `arms` has one for each of `Direction.all`.
+pub data Node { at: Point, arms: List<Arm> }
+
+pub type Grid {
+  pub readonly spacing: Int,  // in micrometers
+  pub readonly nodes: List<Node>,
+  origin: Point,
+  by_column_and_row: Map<(Int, Int), Size>,
+}
+
+// The outline is so thin that it would mostly fall between the grid's points.
+pub data TooNarrow {}
+
+// Lays about `wanted` points over the outline.
+pub fn Grid.new(outline: Outline, wanted: Int) -> Grid {
+  require wanted >= 1
+
+  spacing = (outline.area() / F64(wanted)).sqrt().ceil().to_int() else panic("an area is finite")
+  mean_width = 2.0 * outline.area() / outline.perimeter()
+  if mean_width < 2.0 * F64(spacing) { fail TooNarrow {} }
+
+  // A grid that's centered on the drum shares its mirror lines.
+  origin = Point {
+    x: (outline.low.x + outline.high.x) / 2,
+    y: (outline.low.y + outline.high.y) / 2,
+  }
+
+  var grid = Grid { spacing, nodes: [], origin, by_column_and_row: Map() }
+  grid.place_nodes(outline)
+  for (column, row), index in grid.by_column_and_row {
+    grid.nodes[index].arms = Direction.all.map(toward => {
+      room = outline.room(grid.nodes[index].at, toward) / F64(spacing)
+      beyond = grid.by_column_and_row.get((column + toward.dx, row + toward.dy))
+
+      // A slit can run between two nodes.
+      if beyond is some(next) and room > 1.0 { Arm.node(next) } else { Arm.rim(room) }
+    })
+  }
+
+  grid
+}
+
+fn Grid.place_nodes(edit self, outline: Outline) {
+  last_row = (outline.high.y - @origin.y) / @spacing
+  for row in (outline.low.y - @origin.y) / @spacing..=last_row {
+    y = @origin.y + row * @spacing
+    for (start, end) in outline.spans(y) {
+      for column in @steps(start, @origin.x).0..=@steps(end, @origin.x).0 {
+        x = @origin.x + column * @spacing
+        if x < outline.low.x or @by_column_and_row.has((column, row)) { continue }
+        if not outline.contains(Point { x, y }) { continue }
+        @by_column_and_row[(column, row)] = @nodes.size
+        @nodes.push(Node { at: Point { x, y }, arms: [] })
+      }
+    }
+  }
+}
+
+// The whole spacings from `origin` to `position`, and the fraction of one that's left over.
+fn Grid.steps(self, position: F64, origin: Int) -> (Int, F64) {
+  exact = (position - F64(origin)) / F64(@spacing)
+  (exact.floor().to_int() else panic("a position is near the drum"), exact - exact.floor())
+}
+
+// Visits the nodes around a place, each with its share in a bilinear interpolation. The shares of
+// corners beyond the rim are left out, since nothing moves there.
+pub fn Grid.each_share(self, x: F64, y: F64, visit: fn(Size, F64)) {
+  (column, across) = @steps(x, @origin.x)
+  (row, up) = @steps(y, @origin.y)
+  for (dx, x_share) in [(0, 1.0 - across), (1, across)] {
+    for (dy, y_share) in [(0, 1.0 - up), (1, up)] {
+      if @by_column_and_row.get((column + dx, row + dy)) is some(node) {
+        visit(node, x_share * y_share)
+      }
+    }
+  }
+}
+
+// Reads a field that has a value for each node, at any point.
+pub fn Grid.sample(self, field: [F64], at: Point) -> F64 {
+  require field.size == @nodes.size
+
+  var value = 0.0
+  @each_share(F64(at.x), F64(at.y), (node, share) => { value += share * field[node] })
+  value
+}
