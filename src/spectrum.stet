@@ -1,0 +1,114 @@
+// A drum's lowest natural vibrations.
+import ./drum { Drum }
+import ./grid { Grid }
+import ./jacobi { Eigenpair }
+import ./membrane
+import ./solver
+
+// With this many grid points for each pattern, the highest pitch comes out about 2% flat.
+const nodes_per_pattern = 25
+
+// Eigenvalues as close as this differ only by rounding.
+const tie = 1e-7
+
+pub data Pattern {
+  hertz: F64,
+  shape: List<F64>,  // How far each node moves. The greatest motion, up or down, is 1.
+  at_drive: F64,     // How far the driving spot moves, on that scale.
+  moving_mass: F64,  // The sum of each node's mass times the square of its motion.
+}
+
+pub type Spectrum {
+  pub readonly grid: Grid,
+  pub readonly patterns: List<Pattern>,
+  masses: List<F64>,
+}
+  // Patterns go from the lowest pitch upward, and none is there twice.
+  claim every i in 0..@patterns.size {
+    every j in 0..i { @patterns[j].hertz <= @patterns[i].hertz }
+  }
+  claim every i in 0..@patterns.size {
+    every j in 0..i { are_independent(@patterns[j], @patterns[i], @masses) }
+  }
+
+pub type SolveError = too_narrow | too_coarse(points_needed: Int) | too_heavy
+
+// Finds the `count` lowest patterns, on a grid of about `points` points.
+pub fn Spectrum.solve(drum: Drum, count: Int, points: Int) -> Spectrum {
+  require count >= 1, points >= 1
+
+  grid = Grid(drum.outline, points) catch _ { fail SolveError.too_narrow }
+  if grid.nodes.size < count * nodes_per_pattern {
+    fail SolveError.too_coarse(count * nodes_per_pattern)
+  }
+
+  masses = membrane.masses(drum, grid)
+  var pairs = solver.lowest(membrane.matrix(grid, masses), count)
+  if pairs[0].value < 1000.0 * solver.rounding_error { fail SolveError.too_heavy }
+  for edit pair in pairs {
+    for node, edit motion in pair.vector { motion /= masses[node].sqrt() }
+  }
+
+  face_the_drive(edit pairs, shape => grid.sample(shape, drum.drive))
+  patterns = pairs.map(pair => {
+    shape = scaled_to_peak(pair.vector)
+    Pattern {
+      hertz: membrane.hertz(drum, grid, pair.value),
+      at_drive: grid.sample(shape, drum.drive),
+      moving_mass: overlap(shape, shape, masses),
+      shape,
+    }
+  })
+
+  Spectrum.checked(grid, patterns, masses) else panic("the solver's patterns failed their check")
+}
+
+// The solver only proposes patterns. This decides whether they may be listed.
+fn Spectrum.checked(
+  take grid: Grid,
+  take patterns: List<Pattern>,
+  take masses: List<F64>,
+) -> Spectrum? {
+  for i in 0..patterns.size {
+    for j in 0..i {
+      is_in_order = patterns[j].hertz <= patterns[i].hertz
+      if not is_in_order or not are_independent(patterns[j], patterns[i], masses) { return none }
+    }
+  }
+
+  Spectrum { grid, patterns, masses }
+}
+
+// Any mix of patterns that share a pitch is a pattern too. This picks the mixes that a builder
+// would see: the first has all the motion at the driving spot, and the rest are still there.
+fn face_the_drive(edit pairs: [Eigenpair], at_drive: fn([F64]) -> F64) {
+  var first = 0
+  for i in 1..pairs.size {
+    if pairs[i].value > pairs[first].value * (1.0 + tie) {
+      first = i
+      continue
+    }
+
+    angle = at_drive(pairs[i].vector).atan2(at_drive(pairs[first].vector))
+    pairs.edit_two(first, i, (edit a, edit b) => {
+      jacobi.rotate(edit a.vector, edit b.vector, angle.cos(), -angle.sin())
+    })
+  }
+}
+
+fn scaled_to_peak(shape: [F64]) -> List<F64> {
+  peak = shape.max_by(motion => motion.abs()) else panic("a grid has nodes")
+  shape.map(motion => motion / peak)
+}
+
+fn overlap(a: [F64], b: [F64], masses: [F64]) -> F64 {
+  var total = 0.0
+  for node, mass in masses { total += mass * a[node] * b[node] }
+  total
+}
+
+// Two different natural vibrations have nothing of each other in them. A repeat, even upside down,
+// would overlap in full.
+fn are_independent(a: Pattern, b: Pattern, masses: [F64]) -> Bool {
+  overlap(a.shape, b.shape, masses).abs() < 1e-6 * (a.moving_mass * b.moving_mass).sqrt()
+}
