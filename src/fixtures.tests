@@ -1,6 +1,8 @@
-// Shapes that several modules' tests share.
+// Shapes and drums that several modules' tests share.
 import math { tau }
+import ./drum { Drum, parse }
 import ./outline { Outline, Point }
+import ./spectrum { Spectrum }
 
 pub fn mm(x: Int, y: Int) -> Point { Point { x: x * 1000, y: y * 1000 } }
 
@@ -29,4 +31,11 @@ pub fn winds_around(outline: Outline, point: Point) -> Bool {
   }
 
   angle.abs() > 1.0
+}
+
+// Reads a drum file that has semicolons between its lines.
+pub fn drum_of(lines: Str) -> Drum { parse(lines.replace("; ", "\n")) }
+
+pub fn solve(lines: Str, count: Int, points: Int) -> Spectrum {
+  Spectrum.solve(drum_of(lines), count, points)
 }

@@ -18,6 +18,11 @@ pub data Pattern {
   moving_mass: F64,  // The sum of each node's mass times the square of its motion.
 }
 
+// A grid never gives an exact zero, so less than 1% of a pattern's greatest motion counts as still.
+pub fn is_moving(motion: F64) -> Bool { motion.abs() >= 0.01 }
+
+pub fn Pattern.is_driven(self) -> Bool { is_moving(@at_drive) }
+
 pub type Spectrum {
   pub readonly grid: Grid,
   pub readonly patterns: List<Pattern>,
@@ -62,6 +67,9 @@ pub fn Spectrum.solve(drum: Drum, count: Int, points: Int) -> Spectrum {
 
   Spectrum.checked(grid, patterns, masses) else panic("the solver's patterns failed their check")
 }
+
+// A pitch as a multiple of the lowest.
+pub fn Spectrum.ratio(self, hertz: F64) -> F64 { hertz / @patterns[0].hertz }
 
 // The solver only proposes patterns. This decides whether they may be listed.
 fn Spectrum.checked(

@@ -1,12 +1,8 @@
 import math { tau }
-import ./drum { parse }
+import ./fixtures { solve }
 
 // The speed of a wave on the usual skin, in meters per second.
 const speed = (3000.0 / 0.26).sqrt()
-
-fn solve(lines: Str, count: Int, points: Int) -> Spectrum {
-  Spectrum.solve(parse(lines.replace("; ", "\n")), count, points)
-}
 
 // `wavenumbers` are in radians per meter.
 fn expect_pitches(found: Spectrum, wavenumbers: [F64], tolerance: F64) {
