@@ -1,0 +1,90 @@
+// How the skin moves when it's driven at one pitch: a sum of its patterns, in which each counts for
+// more the nearer its own pitch is, and the more it moves at the driving spot.
+import ./grid { Grid }
+import ./outline { Point }
+import ./spectrum { Pattern, Spectrum }
+
+// The loss factor of the skin. Without any, a blend at a natural pitch would be infinite.
+pub const damping = 0.004
+
+// How much of a pattern moves in step with the drive, and how much a quarter of a cycle behind it.
+pub data Ingredient { index: Size, in_step: F64, behind: F64 }
+
+pub type Blend {
+  pub readonly hertz: F64,
+  pub readonly ingredients: List<Ingredient>,
+  // The motion of each node, scaled so that the widest swing is 1.
+  in_step: List<F64>,
+  behind: List<F64>,
+}
+
+pub fn Blend.new(spectrum: Spectrum, hertz: F64) -> Blend {
+  // A pattern that's motionless at the driving spot is left out, and every other is blended in.
+  claim every ingredient in result.ingredients {
+    ingredient.index < spectrum.patterns.size
+      and spectrum.patterns[ingredient.index].at_drive.abs() >= 0.01
+  }
+
+  claim every i in 0..spectrum.patterns.size {
+    if spectrum.patterns[i].at_drive.abs() >= 0.01 {
+      result.ingredients.any(ingredient => ingredient.index == i)
+    }
+  }
+
+  var ingredients = List<Ingredient>()
+  for index, pattern in spectrum.patterns {
+    if pattern.is_driven() {
+      (in_step, behind) = response(pattern, hertz)
+      ingredients.push(Ingredient { index, in_step, behind })
+    }
+  }
+
+  (in_step, behind) = add_up(spectrum, ingredients)
+  Blend { hertz, ingredients, in_step, behind }
+}
+
+// The steady motion of a damped oscillator under a force at the driving spot.
+fn response(pattern: Pattern, hertz: F64) -> (F64, F64) {
+  detuning = 1.0 - (hertz / pattern.hertz).powi(2)
+  stiffness = pattern.moving_mass * pattern.hertz.powi(2)
+  scale = pattern.at_drive / stiffness / (detuning.powi(2) + damping.powi(2))
+  (scale * detuning, scale * damping)
+}
+
+fn add_up(spectrum: Spectrum, ingredients: [Ingredient]) -> (List<F64>, List<F64>) {
+  var in_step = List.filled(spectrum.grid.nodes.size, 0.0), behind = copy in_step
+  if ingredients.is_empty() { return (in_step, behind) }
+  for ingredient in ingredients {
+    for node, motion in spectrum.patterns[ingredient.index].shape {
+      in_step[node] += ingredient.in_step * motion
+      behind[node] += ingredient.behind * motion
+    }
+  }
+
+  var widest = 0.0
+  for node in 0..in_step.size { widest = max(widest, in_step[node].hypot(behind[node])) }
+  (in_step.map(motion => motion / widest), behind.map(motion => motion / widest))
+}
+
+// How widely the skin swings at a point, from 0 to 1.
+pub fn Blend.swing(self, grid: Grid, at: Point) -> F64 {
+  grid.sample(@in_step, at).hypot(grid.sample(@behind, at))
+}
+
+// A pattern's part of a blend's energy of motion. Patterns are numbered from 1.
+pub data Share { number: Int, fraction: F64 }
+
+// The largest share comes first.
+pub fn Blend.shares(self, spectrum: Spectrum) -> List<Share> {
+  energies = @ingredients.map(part => {
+    (part.in_step.powi(2) + part.behind.powi(2)) * spectrum.patterns[part.index].moving_mass
+  })
+
+  total = energies.sum()
+  List
+    .filled_by(energies.size, i => Share {
+      number: @ingredients[i].index + 1,
+      fraction: energies[i] / total,
+    })
+    .sorted_by(share => -share.fraction)
+}

@@ -1,0 +1,68 @@
+import math { pi }
+import ./fixtures { mm, solve }
+
+test "a round drum that's driven in the middle makes only rings, even at a seesaw's pitch" {
+  found = solve("circle 400; drive 0 0", 8, 1500)
+  blend = Blend(found, found.patterns[each(1, 3)].hertz)
+  expect blend.ingredients.map(ingredient => ingredient.index) == [0, 5]
+  swings = [mm(100, 0), mm(0, -100), mm(-60, 80)].map(at => blend.swing(found.grid, at))
+  expect swings.all(swing => swing.is_near(swings[0], 0.01))
+}
+
+test "a pattern that barely moves at the driving spot adds nothing, even at its own pitch" {
+  with_it = solve("rectangle 400 270; drive 0.4 0", 2, 300)
+  without_it = solve("rectangle 400 270; drive 0.4 0", 1, 300)
+  expect 0.001 < with_it.patterns[1].at_drive.abs() < 0.01
+  hertz = with_it.patterns[1].hertz
+  (actual, expected) = (Blend(with_it, hertz), Blend(without_it, hertz))
+  for node in with_it.grid.nodes {
+    expect actual.swing(with_it.grid, node.at)
+      .is_near(expected.swing(without_it.grid, node.at), 1e-6)
+  }
+}
+
+test "at a natural pitch, the blend is nearly all that pattern, if the drive moves it well" {
+  found = solve("rectangle 400 270; drive 120 50", 6, 300)
+  index = each(0..6)
+  strongest = Blend(found, found.patterns[index].hertz).shares(found)[0]
+  expect strongest.number == index + 1 and strongest.fraction > 0.98
+}
+
+// The fourth pattern has a still line at x = 66.7.
+test "a drive beside a pattern's still line lets its neighbors in" {
+  found = solve("rectangle 400 270; drive 70 50", 6, 300)
+  strongest = Blend(found, found.patterns[3].hertz).shares(found)[0]
+  expect strongest.number == 4 and strongest.fraction < 0.9
+}
+
+// The textbook's sum for a rectangle of 400 by 270 mm, with the same six patterns and no damping.
+fn textbook_swing(hertz: F64, at: Point) -> F64 {
+  [(1.0, 1.0), (2.0, 1.0), (1.0, 2.0), (3.0, 1.0), (2.0, 2.0), (3.0, 2.0)]
+    .sum(((m, n)) => {
+      natural_squared = 3000.0 / 0.26 / 4.0 * ((m / 0.4).powi(2) + (n / 0.27).powi(2))
+      textbook_shape(m, n, mm(70, 50)) * textbook_shape(m, n, at)
+        / (natural_squared - hertz * hertz)
+    })
+    .abs()
+}
+
+fn textbook_shape(m: F64, n: F64, at: Point) -> F64 {
+  (m * pi * (F64(at.x) / 400e3 + 0.5)).sin() * (n * pi * (F64(at.y) / 270e3 + 0.5)).sin()
+}
+
+test "between natural pitches, the blend is the textbook's" {
+  found = solve("rectangle 400 270; drive 70 50", 6, 2000)
+  hertz = each(100.0, 290.0, 380.0)
+  blend = Blend(found, hertz)
+  exact = found.grid.nodes.map(node => textbook_swing(hertz, node.at))
+  widest = exact.max() else panic("there are nodes")
+  for i, node in found.grid.nodes {
+    expect blend.swing(found.grid, node.at).is_near(exact[i] / widest, 0.02)
+  }
+}
+
+test "a drive at the very rim moves nothing" {
+  found = solve("rectangle 400 400; drive 199.99 199.99", 3, 400)
+  blend = Blend(found, 200.0)
+  expect blend.shares(found).is_empty() and blend.swing(found.grid, mm(0, 0)) == 0.0
+}
