@@ -1,24 +1,28 @@
-// The command: reads the options and the drum file, and prints or saves what the other modules
-// make.
+// The command. Only this module reads or writes anything.
 import cli
 import io
 import system
 import ./drum { Drum, Mistake }
+import ./pitch { Pitch }
 import ./report
 import ./spectrum { SolveError }
-import ./study { Study }
+import ./study { PitchTooHigh, Study }
 
 type Count = u32 where it >= 1, "has to be at least 1"
 
 // Finds the vibration patterns of a drumhead, and where sand would gather on it.
 data Options {
   drum: cli.File,
+  pitches: List<Pitch>,  // a pitch to drive it at: 440 (Hz), or 1.59x the lowest
   patterns: Count = 12,  // how many patterns to list
   grid: Count = 10_000,  // about how many grid points to lay over the skin
 }
 
 Options is cli.Cli {
-  drum as "DRUM", patterns as "-n --patterns N", grid as "--grid POINTS"
+  drum as "DRUM",
+  pitches as "-p --pitch PITCH",
+  patterns as "-n --patterns N",
+  grid as "--grid POINTS"
 }
 
 // The ways that a run can fail. Each one holds the message for the user.
@@ -42,8 +46,11 @@ fn advice(error: SolveError) -> Text {
 
 fn run(options: Options) {
   described = read_drum(options.drum)
-  study = Study(described, options.patterns, options.grid) catch e {
-    fail Failure.refused(advice(e))
+  study = Study(described, options.patterns, options.grid, options.pitches) catch e {
+    fail Failure.refused(match e {
+      SolveError(error) => advice(error)
+      PitchTooHigh(error) => "{error.pitch} is above the listed patterns, which end at {report.format_hertz(error.highest_hertz)} Hz: raise --patterns"
+    })
   }
 
   io.with_stdout(print => print(report.text(study))) catch e {

@@ -20,7 +20,33 @@ test "it prints a table of pitch ratios and moving regions" with scenarios {
             3  1.592  367.6        2  still         twin of 2
             4  2.130  491.8        4  moves
 
+      driven at Hz  ratio  strongest patterns
+             230.9  1.000  1 (100%)
+             367.6  1.592  2 (100%)
+             491.8  2.130  4 (100%)
+
       """
+  })
+}
+
+// The shares were worked out by hand, from the Bessel functions.
+test "it blends each pitch that's asked for, in that order" with scenarios {
+  with_tool(() => {
+    write_file("centered", "circle 356\ndrive 0 0\n")
+    blends = run_command("centered -n 6 --grid 1000 -p 1.592x -p 100").stdout.cut_text("\n\n").1
+    expect blends == """
+      driven at Hz  ratio  strongest patterns
+             367.6  1.592  1 (57%), 6 (43%)
+             100.0  0.433  1 (94%), 6 (6%)
+
+      """
+  })
+}
+
+test "a drive that moves nothing is reported" with scenarios {
+  with_tool(() => {
+    write_file("edge", "rectangle 400 400\ndrive 199.99 199.99\n")
+    expect run_command("edge -n 2 --grid 400").stdout.ends_with("1.000  none: nothing moves\n")
   })
 }
 
@@ -32,6 +58,10 @@ test "it says what's wrong with a drum or a request" with scenarios {
     expect run_command("strip")
       == failure(1, "the outline is too narrow for this grid: raise --grid")
     expect run_command("round -n 4000000000 --grid 100").stderr.contains("lower --patterns")
+    expect run_command("round -n 4 --grid 1000 -p 2.130x").exit_code == 0
+    expect run_command("round -n 4 --grid 1000 -p 500")
+      == failure(1, "500Hz is above the listed patterns, which end at 491.8 Hz: raise --patterns")
+    expect run_command("round -p A4").stderr.contains("such as 440 or 1.59x")
     expect run_command("x") == failure(2, "\"x\": no such file or folder")
     expect run_command("round -n 0").exit_code == 2
     expect run_command("--help").stdout.contains("usage")

@@ -1,8 +1,9 @@
 // The tables that the command prints.
 import unicode
+import ./blend { Share }
 import ./study { Entry, Study }
 
-pub fn text(study: Study) -> Text { pattern_table(study.entries) }
+pub fn text(study: Study) -> Text { "{pattern_table(study.entries)}\n{blend_table(study)}" }
 
 // Drums of everyday sizes get one decimal place, and huge ones enough to tell their pitches apart.
 pub fn format_hertz(hertz: F64) -> Text {
@@ -24,6 +25,25 @@ fn pattern_table(entries: [Entry]) -> Text {
   }
 
   unicode.format_table(rows, [:right, :right, :right, :right])
+}
+
+fn blend_table(study: Study) -> Text {
+  var rows: List<List<Text>> = [["driven at Hz", "ratio", "strongest patterns"]]
+  for blend in study.blends {
+    ratio = study.spectrum.ratio(blend.hertz).to_fixed(3)
+    rows.push([format_hertz(blend.hertz), ratio, strongest(blend.shares(study.spectrum))])
+  }
+
+  unicode.format_table(rows, [:right, :right])
+}
+
+// Names up to three patterns, which after the first have at least 1% each.
+pub fn strongest(shares: [Share]) -> Text {
+  if shares.is_empty() { return "none: nothing moves" }
+  named = 1 + shares[1..].first_items(2).count(share => share.fraction >= 0.01)
+  shares[..named]
+    .map(share => "{share.number} ({(100.0 * share.fraction).to_fixed(0)}%)")
+    .join(", ")
 }
 
 expect [2310.44, 231.04, 23.104, 0.023104].map(hertz => format_hertz(hertz))

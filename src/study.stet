@@ -1,5 +1,7 @@
 // All that's worked out about one drum, ready to be printed or drawn.
+import ./blend { Blend }
 import ./drum { Drum }
+import ./pitch { Pitch }
 import ./regions
 import ./spectrum { Spectrum }
 
@@ -16,12 +18,44 @@ pub data Entry {
   twin_of: Int?,  // The pattern before it, if that has the same pitch.
 }
 
-pub data Study { drum: Drum, spectrum: Spectrum, entries: List<Entry> }
+pub data Study { drum: Drum, spectrum: Spectrum, entries: List<Entry>, blends: List<Blend> }
 
-pub fn Study.new(take drum: Drum, listed: Int, points: Int) -> Study {
-  spectrum = Spectrum.solve(drum, listed, points)
+// The pitch is above the patterns that were listed, so its own patterns may not have been found.
+pub data PitchTooHigh { pitch: Pitch, highest_hertz: F64 }
+
+// With no `pitches`, it tries the natural ones that the drive can sound.
+pub fn Study.new(take drum: Drum, listed: Int, points: Int, pitches: [Pitch]) -> Study {
+  // The patterns just above a pitch matter as much as those just below it, so some go unlisted.
+  spectrum = Spectrum.solve(drum, listed + listed / 2 + 4, points)
   entries = List.filled_by(listed, index => entry(spectrum, index))
-  Study { drum, spectrum, entries }
+  wanted = if pitches.is_empty() {
+    natural_pitches(entries)
+  } else {
+    pitches.map(pitch => checked_hertz(pitch, entries))
+  }
+
+  blends = wanted.map(hertz => Blend(spectrum, hertz))
+  Study { drum, spectrum, entries, blends }
+}
+
+// Twins get one pitch between them. If the drive sounds nothing, the lowest pitch shows that.
+fn natural_pitches(entries: [Entry]) -> List<F64> {
+  var pitches = List<F64>()
+  for listed in entries {
+    is_repeat = pitches.last() is some(previous) and listed.hertz <= previous * same_pitch
+    if listed.is_driven and not is_repeat { pitches.push(listed.hertz) }
+  }
+
+  if pitches.is_empty() { [entries[0].hertz] } else { pitches }
+}
+
+fn checked_hertz(pitch: Pitch, entries: [Entry]) -> F64 {
+  hertz = pitch.in_hertz(entries[0].hertz)
+  highest_hertz = entries[entries.size - 1].hertz
+
+  // The margin lets in a pitch that was copied from the table, where it's rounded.
+  if hertz > highest_hertz * same_pitch { fail PitchTooHigh { pitch, highest_hertz } }
+  hertz
 }
 
 fn entry(spectrum: Spectrum, index: Size) -> Entry {
