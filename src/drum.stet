@@ -1,5 +1,5 @@
 // A drum, and the file that describes one. README.md has the format.
-import ./outline { Outline, Point, micrometers_per_mm }
+import ./outline { Outline, Point, micrometers_per_meter, micrometers_per_mm }
 import ./shapes { Knot }
 
 // A mass, a size, a density or a tension. The range keeps every pitch finite and above zero.
@@ -17,6 +17,12 @@ pub type Drum {
   pub readonly weights: List<Weight>,
   pub readonly density: Amount,  // in grams per square meter
   pub readonly tension: Amount,  // in newtons per meter
+}
+
+// In micrometers per second, on bare skin.
+pub fn Drum.wave_speed(self) -> F64 {
+  kilograms_per_square_meter = @density / 1000.0
+  (@tension / kilograms_per_square_meter).sqrt() * micrometers_per_meter
 }
 
 // These suit an ordinary plastic head, and a blob of putty.

@@ -23,8 +23,7 @@ pub fn Grid.new(outline: Outline, wanted: Int) -> Grid {
   require wanted >= 1
 
   spacing = (outline.area() / F64(wanted)).sqrt().ceil().to_int() else panic("an area is finite")
-  mean_width = 2.0 * outline.area() / outline.perimeter()
-  if mean_width < 2.0 * F64(spacing) { fail TooNarrow {} }
+  if outline.mean_width() < 2.0 * F64(spacing) { fail TooNarrow {} }
 
   // A grid that's centered on the drum shares its mirror lines.
   origin = Point {

@@ -3,11 +3,8 @@
 import math { tau }
 import ./drum { Drum, Weight }
 import ./grid { Grid, Node }
+import ./outline { micrometers_per_meter }
 import ./solver { Row }
-
-const micrometers_per_meter = 1e6
-
-fn spacing_in_meters(grid: Grid) -> F64 { F64(grid.spacing) / micrometers_per_meter }
 
 // A short arm to the rim is a stiff one.
 fn stiffness(node: Node) -> F64 {
@@ -24,7 +21,7 @@ fn bare_mass(node: Node) -> F64 {
 }
 
 pub fn masses(drum: Drum, grid: Grid) -> List<F64> {
-  cell_grams = drum.density * spacing_in_meters(grid).powi(2)
+  cell_grams = drum.density * (F64(grid.spacing) / micrometers_per_meter).powi(2)
   var at_nodes = grid.nodes.map(node => bare_mass(node))
   for weight in drum.weights {
     places = places_under(weight, grid)
@@ -73,6 +70,5 @@ pub fn matrix(grid: Grid, node_masses: [F64]) -> List<Row> {
 }
 
 pub fn hertz(drum: Drum, grid: Grid, eigenvalue: F64) -> F64 {
-  kilograms_per_square_meter = drum.density / 1000.0
-  (eigenvalue * drum.tension / kilograms_per_square_meter).sqrt() / (tau * spacing_in_meters(grid))
+  eigenvalue.sqrt() * drum.wave_speed() / (tau * F64(grid.spacing))
 }

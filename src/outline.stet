@@ -2,6 +2,7 @@
 // answer, and a picture can show the very numbers that were tested.
 
 pub const micrometers_per_mm = 1000.0
+pub const micrometers_per_meter = 1e6
 
 // 100 m either way. The product of two differences then fits in an Int.
 const max_coordinate = 100_000_000
@@ -127,6 +128,9 @@ pub fn Outline.area(self) -> F64 {
 }
 
 pub fn Outline.perimeter(self) -> F64 { @edges.sum(edge => edge.length()) }
+
+// The width of a long strip, or the radius of a circle.
+pub fn Outline.mean_width(self) -> F64 { 2.0 * @area() / @perimeter() }
 
 // How far the point is from the nearest part of the rim.
 pub fn Outline.clearance(self, point: Point) -> F64 {
