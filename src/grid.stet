@@ -26,12 +26,7 @@ pub fn Grid.new(outline: Outline, wanted: Int) -> Grid {
   if outline.mean_width() < 2.0 * F64(spacing) { fail TooNarrow {} }
 
   // A grid that's centered on the drum shares its mirror lines.
-  origin = Point {
-    x: (outline.low.x + outline.high.x) / 2,
-    y: (outline.low.y + outline.high.y) / 2,
-  }
-
-  var grid = Grid { spacing, nodes: [], origin, by_column_and_row: Map() }
+  var grid = Grid { spacing, nodes: [], origin: outline.center(), by_column_and_row: Map() }
   grid.place_nodes(outline)
   for (column, row), index in grid.by_column_and_row {
     grid.nodes[index].arms = Direction.all.map(toward => {

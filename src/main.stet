@@ -3,6 +3,7 @@ import cli
 import io
 import system
 import ./drum { Drum, Mistake }
+import ./picture
 import ./pitch { Pitch }
 import ./report
 import ./spectrum { SolveError }
@@ -13,13 +14,17 @@ type Count = u32 where it >= 1, "has to be at least 1"
 // Finds the vibration patterns of a drumhead, and where sand would gather on it.
 data Options {
   drum: cli.File,
+  out: cli.File?,        // where to save the picture, as SVG
   pitches: List<Pitch>,  // a pitch to drive it at: 440 (Hz), or 1.59x the lowest
   patterns: Count = 12,  // how many patterns to list
   grid: Count = 10_000,  // about how many grid points to lay over the skin
+  grains: u32 = 9000,    // how many grains of sand to pour for each pitch
+  seed: Int = 1,         // another seed pours the sand another way
 }
 
 Options is cli.Cli {
   drum as "DRUM",
+  out as "-o --out FILE",
   pitches as "-p --pitch PITCH",
   patterns as "-n --patterns N",
   grid as "--grid POINTS"
@@ -44,6 +49,15 @@ fn advice(error: SolveError) -> Text {
   }
 }
 
+fn save(path: Path, contents: [u8], drum_file: Path) {
+  is_drum_file = io.is_same_file(drum_file, path) catch e { fail Failure.write_failed("{e}") }
+  if is_drum_file {
+    fail Failure.refused("an output would replace the drum file")
+  }
+
+  io.save_or_print(path, add => add(contents)) catch e { fail Failure.write_failed("{e}") }
+}
+
 fn run(options: Options) {
   described = read_drum(options.drum)
   study = Study(described, options.patterns, options.grid, options.pitches) catch e {
@@ -51,6 +65,12 @@ fn run(options: Options) {
       SolveError(error) => advice(error)
       PitchTooHigh(error) => "{error.pitch} is above the listed patterns, which end at {report.format_hertz(error.highest_hertz)} Hz: raise --patterns"
     })
+  }
+
+  if options.out is some(out) {
+    plates = study.pour(options.grains, options.seed)
+    title = options.drum.text().split('/').last() else panic("a split has at least one part")
+    save(out.path(), picture.svg(study, plates, title), options.drum.path())
   }
 
   io.with_stdout(print => print(report.text(study))) catch e {

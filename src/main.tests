@@ -1,5 +1,5 @@
 // These tests run the real main on a simulated machine.
-import server/scenarios { CommandResult, run_command, write_file }
+import server/scenarios { CommandResult, check_all_or_nothing, read_file, run_command, write_file }
 
 fn with_tool(scene: fn()) {
   scenarios.run(main, autostart: false, files: [("round", "circle 356\ndrive 60 0\n")], scene)
@@ -65,5 +65,31 @@ test "it says what's wrong with a drum or a request" with scenarios {
     expect run_command("x") == failure(2, "\"x\": no such file or folder")
     expect run_command("round -n 0").exit_code == 2
     expect run_command("--help").stdout.contains("usage")
+  })
+}
+
+const quick = "round -n 2 --grid 300 --grains 20"
+
+test "it saves a picture, and still prints the tables" with scenarios {
+  with_tool(() => {
+    expect run_command("{quick} -o sand.svg") == run_command(quick)
+    expect read_file("sand.svg") is some(svg)
+      and svg.starts_with("<svg ")
+      and svg.ends_with("</svg>\n")
+    expect run_command("{quick} -o nowhere/sand.svg").exit_code == 3
+  })
+}
+
+test "it won't save over the drum file" with scenarios {
+  with_tool(() => {
+    expect run_command("{quick} -o ./round") == failure(1, "an output would replace the drum file")
+    expect read_file("round") == "circle 356\ndrive 60 0\n"
+  })
+}
+
+test "whatever fails, the picture is the old one or the new one" with scenarios {
+  with_tool(() => {
+    write_file("sand.svg", "old")
+    check_all_or_nothing("{quick} -o sand.svg")
   })
 }

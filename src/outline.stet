@@ -120,6 +120,13 @@ pub fn Outline.contains(self, point: Point) -> Bool {
   is_inside
 }
 
+// The width and height of the box around it.
+pub fn Outline.size(self) -> (F64, F64) { (F64(@high.x - @low.x), F64(@high.y - @low.y)) }
+
+pub fn Outline.center(self) -> Point {
+  Point { x: (@low.x + @high.x) / 2, y: (@low.y + @high.y) / 2 }
+}
+
 // In square micrometers.
 pub fn Outline.area(self) -> F64 {
   var twice = 0.0

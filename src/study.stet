@@ -1,8 +1,11 @@
 // All that's worked out about one drum, ready to be printed or drawn.
+import parallel
 import ./blend { Blend }
 import ./drum { Drum }
+import ./outline { Point }
 import ./pitch { Pitch }
 import ./regions
+import ./sand
 import ./spectrum { Spectrum }
 
 // Pitches as close as this, 2 cents, are as good as equal. The grid's own error is about as large.
@@ -36,6 +39,15 @@ pub fn Study.new(take drum: Drum, listed: Int, points: Int, pitches: [Pitch]) ->
 
   blends = wanted.map(hertz => Blend(spectrum, hertz))
   Study { drum, spectrum, entries, blends }
+}
+
+// The sand at one pitch.
+pub data Plate { blend: Blend, grains: List<Point> }
+
+pub fn Study.pour(self, grains: Size, seed: Int) -> List<Plate> {
+  parallel.map(@blends, blend => {
+    Plate { blend, grains: sand.settle(@drum, @spectrum.grid, blend, grains, seed) }
+  })
 }
 
 // Twins get one pitch between them. If the drive sounds nothing, the lowest pitch shows that.

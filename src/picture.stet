@@ -1,0 +1,139 @@
+// The sheet of drawings, as SVG. Each drum is drawn in its own micrometers, so a grain is written
+// with the very numbers that were found to be inside the outline.
+import markup
+import ./drum { Drum }
+import ./outline { Outline, Point, micrometers_per_mm }
+import ./report { format_hertz, strongest }
+import ./study { Plate, Study }
+
+const page_width = 1280
+const margin = 40
+const gap = 24
+const caption_height = 50
+
+const style: Html = embed "picture_style.svg"
+
+// Where one drawing goes on the page.
+data Frame { x: Int, y: Int, width: Int, height: Int }
+
+pub fn svg(study: Study, plates: [Plate], title: Str) -> Text {
+  (sand, bottom) = plate_section(study, plates, 120)
+  height = bottom + margin
+  page: Html = """
+    <svg xmlns="http://www.w3.org/2000/svg" width="{page_width}" height="{height}" viewBox="0 0 {page_width} {height}">
+    {style}
+    <defs>
+    <path id="rim" d="{rim_path(study.drum.outline)}"/>
+    <clipPath id="skin"><use href="#rim"/></clipPath>
+    </defs>
+    <rect width="100%" height="100%" fill="#14161b"/>
+    {header(study.drum, title)}
+    {sand}
+    </svg>
+
+    """
+  page.xml()
+}
+
+fn rim_path(outline: Outline) -> Text {
+  "M{outline.edges.map(edge => "{edge.from.x} {edge.from.y}").join("L")}Z"
+}
+
+fn header(drum: Drum, title: Str) -> Html {
+  (width, height) = drum.outline.size()
+  size =
+    "{(width / micrometers_per_mm).round_to(1)} × {(height / micrometers_per_mm).round_to(1)} mm"
+  weights = if drum.weights.is_empty() { "" } else { ", and the blue patches are weights" }
+  """
+    <text class="title" x="{margin}" y="60">{title}</text>
+    <text x="{margin}" y="86">{size}, with a skin of {drum.density} g/m² at {drum.tension} N/m. The red ring is the driving spot{weights}.</text>
+    """
+}
+
+// Lays out rows of frames from `top` down, with room for a caption under each. Returns them, and
+// where they end.
+fn frames(outline: Outline, count: Int, columns: Int, top: Int) -> (List<Frame>, Int) {
+  (drum_width, drum_height) = outline.size()
+  width = (page_width - 2 * margin - (columns - 1) * gap) / columns
+  height =
+    (F64(width) * drum_height / drum_width).to_int_clamped(width / 4, min(width * 5 / 4, 760))
+  row_height = height + caption_height + gap
+  placed = List.filled_by(count, i => {
+    Frame {
+      x: margin + i % columns * (width + gap),
+      y: top + i / columns * row_height,
+      width,
+      height,
+    }
+  })
+
+  (placed, top + count.ceil_div(columns) * row_height)
+}
+
+// How many of the drum's micrometers a pixel stands for, with a little room left for the hoop.
+fn Frame.pixel(self, outline: Outline) -> F64 {
+  (width, height) = outline.size()
+  max(width / F64(@width - 10), height / F64(@height - 10))
+}
+
+// Draws the drum with `content` on its skin, and two lines of caption.
+fn Frame.figure(self, outline: Outline, content: Html, label: Str, detail: Str) -> Html {
+  pixel = @pixel(outline)
+  (x, bottom) = (@x + @width / 2, @y + @height)
+  center = outline.center()
+  transform = "translate({x} {@y + @height / 2}) scale({1.0 / pixel} {-1.0 / pixel}) translate({-center.x} {-center.y})"
+  """
+    <g transform="{transform}">
+    <use href="#rim" fill="none" stroke="#7d5a36" stroke-width="{8.0 * pixel}" stroke-linejoin="round"/>
+    <use href="#rim" fill="#242a35"/>
+    <g clip-path="url(#skin)">{content}</g>
+    </g>
+    <text class="label caption" x="{x}" y="{bottom + 24}">{label}</text>
+    <text class="caption" x="{x}" y="{bottom + 43}">{detail}</text>
+
+    """
+}
+
+fn plate_section(study: Study, plates: [Plate], top: Int) -> (List<Html>, Int) {
+  count = plates.size
+  columns = if count == 4 { 2 } else if count > 9 { 4 } else { min(count, 3) }
+  (placed, bottom) = frames(study.drum.outline, count, columns, top)
+  (List.filled_by(count, i => plate_figure(study, plates[i], placed[i])), bottom)
+}
+
+fn plate_figure(study: Study, plate: Plate, frame: Frame) -> Html {
+  pixel = frame.pixel(study.drum.outline)
+  grain_width = pixel * (0.7 + F64(min(frame.width, frame.height)) / 700.0)
+
+  // The sand goes on last, so that nothing hides a grain.
+  content: Html = """
+    {markers(study.drum, pixel)}
+    <path class="sand" stroke="#f6e3b4" stroke-width="{grain_width}" stroke-linecap="round" d="{dots(plate.grains)}"/>
+    """
+  hertz = plate.blend.hertz
+  label = "{format_hertz(hertz)} Hz · {study.spectrum.ratio(hertz).to_fixed(3)}×"
+  frame.figure(
+    study.drum.outline,
+    content,
+    label,
+    "patterns: {strongest(plate.blend.shares(study.spectrum))}",
+  )
+}
+
+// A line of no length with round ends is a dot.
+fn dots(grains: [Point]) -> Text { grains.map(at => "M{at.x} {at.y}h0").join("") }
+
+fn markers(drum: Drum, pixel: F64) -> List<Html> {
+  var marks = List<Html>()
+  for weight in drum.weights {
+    radius = max(weight.radius(), 2.0 * pixel)
+    marks.push("""
+      <circle cx="{weight.center.x}" cy="{weight.center.y}" r="{radius}" fill="#6f9fd8" fill-opacity="0.3"/>
+      """)
+  }
+
+  marks.push("""
+    <circle cx="{drum.drive.x}" cy="{drum.drive.y}" r="{4.0 * pixel}" fill="none" stroke="#ff6b57" stroke-width="{1.5 * pixel}"/>
+    """)
+  marks
+}
