@@ -8,9 +8,11 @@ pub type Arm = node(Size) | rim(F64)
 // `arms` has one for each of `Direction.all`.
 pub data Node { at: Point, arms: List<Arm> }
 
+pub fn Node.arm(self, toward: Direction) -> Arm { @arms[Int(toward)] }
+
 pub type Grid {
-  pub readonly spacing: Int,  // in micrometers
-  pub readonly nodes: List<Node>,
+  pub readonly spacing: Int,       // in micrometers
+  pub readonly nodes: List<Node>,  // row by row, from left to right
   origin: Point,
   by_column_and_row: Map<(Int, Int), Size>,
 }

@@ -2,9 +2,11 @@
 // with the very numbers that were found to be inside the outline.
 import markup
 import ./drum { Drum }
+import ./grid { Grid }
 import ./outline { Outline, Point, micrometers_per_mm }
+import ./regions { Motion, motion_of }
 import ./report { format_hertz, strongest }
-import ./study { Plate, Study }
+import ./study { Entry, Plate, Study }
 
 const page_width = 1280
 const margin = 40
@@ -17,8 +19,9 @@ const style: Html = embed "picture_style.svg"
 data Frame { x: Int, y: Int, width: Int, height: Int }
 
 pub fn svg(study: Study, plates: [Plate], title: Str) -> Text {
-  (sand, bottom) = plate_section(study, plates, 120)
-  height = bottom + margin
+  (sand, middle) = plate_section(study, plates, 120)
+  (patterns, bottom) = pattern_section(study, middle + 84)
+  height = bottom + margin - gap
   page: Html = """
     <svg xmlns="http://www.w3.org/2000/svg" width="{page_width}" height="{height}" viewBox="0 0 {page_width} {height}">
     {style}
@@ -29,6 +32,9 @@ pub fn svg(study: Study, plates: [Plate], title: Str) -> Text {
     <rect width="100%" height="100%" fill="#14161b"/>
     {header(study.drum, title)}
     {sand}
+    <text class="title" x="{margin}" y="{middle + 34}">Natural patterns</text>
+    <text x="{margin}" y="{middle + 60}">From the lowest pitch upward. Orange rises as blue falls. A dim pattern is still at the driving spot, so it's left out of the sand.</text>
+    {patterns}
     </svg>
 
     """
@@ -96,7 +102,7 @@ fn Frame.figure(self, outline: Outline, content: Html, label: Str, detail: Str) 
 
 fn plate_section(study: Study, plates: [Plate], top: Int) -> (List<Html>, Int) {
   count = plates.size
-  columns = if count == 4 { 2 } else if count > 9 { 4 } else { min(count, 3) }
+  columns = if count == 4 { 2 } else if count > 9 { 4 } else { count.clamp(1, 3) }
   (placed, bottom) = frames(study.drum.outline, count, columns, top)
   (List.filled_by(count, i => plate_figure(study, plates[i], placed[i])), bottom)
 }
@@ -120,6 +126,52 @@ fn plate_figure(study: Study, plate: Plate, frame: Frame) -> Html {
   )
 }
 
+fn pattern_section(study: Study, top: Int) -> (List<Html>, Int) {
+  (placed, bottom) = frames(study.drum.outline, study.entries.size, 6, top)
+  (List.filled_by(placed.size, i => pattern_figure(study, study.entries[i], placed[i])), bottom)
+}
+
+fn pattern_figure(study: Study, entry: Entry, frame: Frame) -> Html {
+  grid = study.spectrum.grid
+  shape = study.spectrum.patterns[entry.number - 1].shape
+  opacity = if entry.is_driven { 0.3 } else { 0.1 }
+
+  // Each layer is see-through, so the color deepens where the skin moves more.
+  var layers = List<Html>()
+  for (motion, color) in [(Motion.up, "#ff9a4d"), (Motion.down, "#4db2ff")] {
+    for level in [0.0, 0.2, 0.4, 0.6, 0.8] {
+      path = stripes(grid, node => motion_of(shape[node]) == motion and shape[node].abs() > level)
+      layers.push("""
+        <path stroke="{color}" stroke-opacity="{opacity}" stroke-width="{grid.spacing}" d="{path}"/>
+
+        """)
+    }
+  }
+
+  label = "{entry.number}: {entry.ratio.to_fixed(3)}×"
+  detail = "{format_hertz(entry.hertz)} Hz, {entry.regions.with_noun("region", "regions")}"
+  frame.figure(
+    study.drum.outline,
+    "{layers}{markers(study.drum, frame.pixel(study.drum.outline))}",
+    label,
+    detail,
+  )
+}
+
+// Covers the cells of the chosen nodes, with a level line for each run of them.
+fn stripes(grid: Grid, is_chosen: fn(Int) -> Bool) -> Text {
+  var path = "", run = 0
+  for index, node in grid.nodes {
+    if not is_chosen(index) { continue }
+    run += grid.spacing
+    if node.arm(:right) is :node(next) and is_chosen(next) { continue }
+    path.add("M{node.at.x + grid.spacing / 2} {node.at.y}h{-run}")
+    run = 0
+  }
+
+  path
+}
+
 // A line of no length with round ends is a dot.
 fn dots(grains: [Point]) -> Text { grains.map(at => "M{at.x} {at.y}h0").join("") }
 
@@ -133,7 +185,7 @@ fn markers(drum: Drum, pixel: F64) -> List<Html> {
   }
 
   marks.push("""
-    <circle cx="{drum.drive.x}" cy="{drum.drive.y}" r="{4.0 * pixel}" fill="none" stroke="#ff6b57" stroke-width="{1.5 * pixel}"/>
+    <circle cx="{drum.drive.x}" cy="{drum.drive.y}" r="{4.0 * pixel}" fill="#14161b" stroke="#ff6b57" stroke-width="{1.5 * pixel}"/>
     """)
   marks
 }

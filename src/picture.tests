@@ -49,3 +49,17 @@ test "frames stay on the page and apart, and the drum fits in each" (
     expect outline.size().1 / frame.pixel(outline) < F64(frame.height)
   }
 }
+
+// In theory the second ratio is the square root of 8/5.
+test "each pattern is captioned with its ratio and its regions" {
+  study = Study(drum_of("rectangle 400 200; drive 0 0"), 2, 800, [])
+  page = svg(study, [], "drum")
+  expect page.contains(">1: 1.000×<") and page.contains(" Hz, 1 region<")
+  expect page.contains(">2: 1.265×<") and page.contains(" Hz, 2 regions<")
+}
+
+test "stripes cover the chosen cells, and stop at a gap or the end of a row" {
+  grid = Grid(fixtures.polygon([(0, 0), (40, 0), (40, 40), (0, 40)]), 16)
+  expect stripes(grid, node => node is 1 | 2 | 3 | 5)
+    == "M35000 10000h-20000M15000 20000h-10000M35000 20000h-10000"
+}
