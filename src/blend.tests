@@ -62,7 +62,8 @@ test "between natural pitches, the blend is the textbook's" {
 }
 
 test "a drive at the very rim moves nothing" {
-  found = solve("rectangle 400 400; drive 199.99 199.99", 3, 400)
+  shape = each("rectangle 400 400; drive 199.99 199.99", "circle 400; drive 119.9 159.9")
+  found = solve(shape, 7, each(300, 400))
   blend = Blend(found, 200.0)
   expect blend.shares(found).is_empty() and blend.swing(found.grid, mm(0, 0)) == 0.0
 }

@@ -5,14 +5,15 @@ import ./outline { Direction, Outline, Point }
 // fraction keeps a slanted or curved rim from acting like a staircase.
 pub type Arm = node(Size) | rim(F64)
 
-// `arms` has one for each of `Direction.all`.
-pub data Node { at: Point, arms: List<Arm> }
+// `arms` has one for each of `Direction.all`, and `clearance` is the distance to the rim.
+pub data Node { at: Point, arms: List<Arm>, clearance: F64 }
 
 pub fn Node.arm(self, toward: Direction) -> Arm { @arms[Int(toward)] }
 
 pub type Grid {
   pub readonly spacing: Int,       // in micrometers
   pub readonly nodes: List<Node>,  // row by row, from left to right
+  outline: Outline,
   origin: Point,
   by_column_and_row: Map<(Int, Int), Size>,
 }
@@ -28,8 +29,15 @@ pub fn Grid.new(outline: Outline, wanted: Int) -> Grid {
   if outline.mean_width() < 2.0 * F64(spacing) { fail TooNarrow {} }
 
   // A grid that's centered on the drum shares its mirror lines.
-  var grid = Grid { spacing, nodes: [], origin: outline.center(), by_column_and_row: Map() }
-  grid.place_nodes(outline)
+  var grid = Grid {
+    spacing,
+    nodes: [],
+    outline,
+    origin: outline.center(),
+    by_column_and_row: Map(),
+  }
+
+  grid.place_nodes()
   for (column, row), index in grid.by_column_and_row {
     grid.nodes[index].arms = Direction.all.map(toward => {
       room = outline.room(grid.nodes[index].at, toward) / F64(spacing)
@@ -43,17 +51,18 @@ pub fn Grid.new(outline: Outline, wanted: Int) -> Grid {
   grid
 }
 
-fn Grid.place_nodes(edit self, outline: Outline) {
-  last_row = (outline.high.y - @origin.y) / @spacing
-  for row in (outline.low.y - @origin.y) / @spacing..=last_row {
+fn Grid.place_nodes(edit self) {
+  last_row = (@outline.high.y - @origin.y) / @spacing
+  for row in (@outline.low.y - @origin.y) / @spacing..=last_row {
     y = @origin.y + row * @spacing
-    for (start, end) in outline.spans(y) {
+    for (start, end) in @outline.spans(y) {
       for column in @steps(start, @origin.x).0..=@steps(end, @origin.x).0 {
         x = @origin.x + column * @spacing
-        if x < outline.low.x or @by_column_and_row.has((column, row)) { continue }
-        if not outline.contains(Point { x, y }) { continue }
+        if x < @outline.low.x or @by_column_and_row.has((column, row)) { continue }
+        at = Point { x, y }
+        if not @outline.contains(at) { continue }
         @by_column_and_row[(column, row)] = @nodes.size
-        @nodes.push(Node { at: Point { x, y }, arms: [] })
+        @nodes.push(Node { at, arms: [], clearance: @outline.clearance(at) })
       }
     }
   }
@@ -79,11 +88,18 @@ pub fn Grid.each_share(self, x: F64, y: F64, visit: fn(Size, F64)) {
   }
 }
 
-// Reads a field that has a value for each node, at any point.
+// Reads a field that has a value for each node, at any point on the skin.
 pub fn Grid.sample(self, field: [F64], at: Point) -> F64 {
   require field.size == @nodes.size
 
-  var value = 0.0
-  @each_share(F64(at.x), F64(at.y), (node, share) => { value += share * field[node] })
-  value
+  var value = 0.0, clearance = 0.0
+  @each_share(F64(at.x), F64(at.y), (node, share) => {
+    value += share * field[node]
+    clearance += share * @nodes[node].clearance
+  })
+
+  // The rim may run through this cell, and the field has to reach zero there, not at the cell's far
+  // side. Near the rim, motion is in proportion to the distance from it.
+  is_near_rim = 0.0 < clearance < 1.5 * F64(@spacing)
+  if is_near_rim { value * @outline.clearance(at) / clearance } else { value }
 }

@@ -3,7 +3,11 @@ import ./fixtures { Spoke, mm, polygon, star, winds_around }
 test "a square's grid leaves out the points on its rim" {
   grid = Grid(polygon([(0, 0), (40, 0), (40, 40), (0, 40)]), 16)
   expect grid.spacing == 10_000 and grid.nodes.size == 9
-  expect grid.nodes[0] == Node { at: mm(10, 10), arms: [:node(1), :node(3), :rim(1.0), :rim(1.0)] }
+  expect grid.nodes[0] == Node {
+    at: mm(10, 10),
+    arms: [:node(1), :node(3), :rim(1.0), :rim(1.0)],
+    clearance: 10_000.0,
+  }
 }
 
 test "a slit that's thinner than the spacing still parts its two sides" {
@@ -38,9 +42,16 @@ test "the nodes are just the points inside, and their links go both ways" (spoke
   }
 }
 
-test "sampling follows a slope between nodes, and falls to zero at the rim" {
-  grid = Grid(polygon([(0, 0), (40, 0), (40, 40), (0, 40)]), 16)
+test "sampling follows a slope between nodes" {
+  grid = Grid(polygon([(0, 0), (80, 0), (80, 80), (0, 80)]), 64)
   slope = grid.nodes.map(node => F64(node.at.x + 2 * node.at.y) / 1000.0)
-  expect grid.sample(slope, mm(13, 26)).is_near(65.0, 1e-9)
-  expect grid.sample(slope, mm(40, 20)) == 0.0
+  expect grid.sample(slope, mm(33, 46)).is_near(125.0, 1e-9)
+  expect grid.sample(slope, mm(80, 20)) == 0.0
+}
+
+test "sampling falls to zero at a rim that runs between nodes" {
+  grid = Grid(polygon([(0, 0), (100, 0), (0, 100)]), 70)
+  ramp = grid.nodes.map(node => F64(100_000 - node.at.x - node.at.y) / 1000.0)
+  (x, inset) = (each(40..60), each(0, 1, 5))
+  expect grid.sample(ramp, mm(x, 100 - x - inset)).is_near(F64(inset), 1e-9)
 }
