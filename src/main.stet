@@ -6,6 +6,7 @@ import ./drum { Drum, Mistake }
 import ./picture
 import ./pitch { Pitch }
 import ./report
+import ./sound
 import ./spectrum { SolveError }
 import ./study { PitchTooHigh, Study }
 
@@ -15,6 +16,7 @@ type Count = u32 where it >= 1, "has to be at least 1"
 data Options {
   drum: cli.File,
   out: cli.File?,        // where to save the picture, as SVG
+  sound: cli.File?,      // where to save a tap on the driving spot, as WAV
   pitches: List<Pitch>,  // a pitch to drive it at: 440 (Hz), or 1.59x the lowest
   patterns: Count = 12,  // how many patterns to list
   grid: Count = 10_000,  // about how many grid points to lay over the skin
@@ -25,6 +27,7 @@ data Options {
 Options is cli.Cli {
   drum as "DRUM",
   out as "-o --out FILE",
+  sound as "--sound FILE",
   pitches as "-p --pitch PITCH",
   patterns as "-n --patterns N",
   grid as "--grid POINTS"
@@ -49,9 +52,12 @@ fn advice(error: SolveError) -> Text {
   }
 }
 
+fn is_same_file(first: Path, second: Path) -> Bool {
+  io.is_same_file(first, second) catch e { fail Failure.write_failed("{e}") }
+}
+
 fn save(path: Path, contents: [u8], drum_file: Path) {
-  is_drum_file = io.is_same_file(drum_file, path) catch e { fail Failure.write_failed("{e}") }
-  if is_drum_file {
+  if is_same_file(drum_file, path) {
     fail Failure.refused("an output would replace the drum file")
   }
 
@@ -71,6 +77,18 @@ fn run(options: Options) {
     plates = study.pour(options.grains, options.seed)
     title = options.drum.text().split('/').last() else panic("a split has at least one part")
     save(out.path(), picture.svg(study, plates, title), options.drum.path())
+  }
+
+  if options.sound is some(file) {
+    if options.out is some(out) and is_same_file(out.path(), file.path()) {
+      fail Failure.refused("the sound would replace the picture")
+    }
+
+    wav = sound.wav(study.spectrum.patterns) catch _ {
+      fail Failure.refused("a tap on the driving spot makes no sound that can be recorded")
+    }
+
+    save(file.path(), wav, options.drum.path())
   }
 
   io.with_stdout(print => print(report.text(study))) catch e {

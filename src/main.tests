@@ -1,5 +1,7 @@
 // These tests run the real main on a simulated machine.
-import server/scenarios { CommandResult, check_all_or_nothing, read_file, run_command, write_file }
+import server/scenarios {
+  CommandResult, check_all_or_nothing, read_file, read_file_bytes, run_command, write_file,
+}
 
 fn with_tool(scene: fn()) {
   scenarios.run(main, autostart: false, files: [("round", "circle 356\ndrive 60 0\n")], scene)
@@ -80,9 +82,22 @@ test "it saves a picture, and still prints the tables" with scenarios {
   })
 }
 
+test "it saves a sound, but not over the picture, and not a silent one" with scenarios {
+  with_tool(() => {
+    expect run_command("{quick} --sound tap.wav") == run_command(quick)
+    expect read_file_bytes("tap.wav")?.size == 44 + 3 * 44_100 * 2
+    expect run_command("{quick} -o both --sound ./both")
+      == failure(1, "the sound would replace the picture")
+    write_file("round", "rectangle 400 400\ndrive 199.99 199.99\n")
+    expect run_command("{quick} --sound tap.wav")
+      == failure(1, "a tap on the driving spot makes no sound that can be recorded")
+  })
+}
+
 test "it won't save over the drum file" with scenarios {
   with_tool(() => {
-    expect run_command("{quick} -o ./round") == failure(1, "an output would replace the drum file")
+    expect run_command("{quick} {each("-o", "--sound")} ./round")
+      == failure(1, "an output would replace the drum file")
     expect read_file("round") == "circle 356\ndrive 60 0\n"
   })
 }
