@@ -52,11 +52,11 @@ fn Edge.meets(self, other: Edge) -> Bool {
 
 fn Edge.length(self) -> F64 { F64(@to.x - @from.x).hypot(F64(@to.y - @from.y)) }
 
-fn Edge.distance_to(self, point: Point) -> F64 {
+fn Edge.squared_distance_to(self, point: Point) -> F64 {
   (dx, dy) = (F64(@to.x - @from.x), F64(@to.y - @from.y))
   (x, y) = (F64(point.x - @from.x), F64(point.y - @from.y))
   along = ((x * dx + y * dy) / (dx * dx + dy * dy)).clamp(0.0, 1.0)
-  (x - along * dx).hypot(y - along * dy)
+  (x - along * dx).powi(2) + (y - along * dy).powi(2)
 }
 
 // How far to the right of the point the edge passes, at the point's height. A level edge has no
@@ -74,7 +74,13 @@ pub type Outline {
   pub readonly edges: List<Edge>,
   pub readonly low: Point,   // The lower left corner of the box around it.
   pub readonly high: Point,  // The upper right corner.
+  // The box is cut into level bands, and each lists the edges that reach into it. Sand asks about
+  // millions of points, and this way each looks at only a few edges.
+  bands: List<List<Edge>>,
+  band_height: Int,
 }
+
+const band_count = 256
 
 pub type OutlineError = too_few_points | touches_itself(near: Point)
 
@@ -92,7 +98,14 @@ pub fn Outline.new(points: [Point]) -> Outline {
     high = Point { x: max(high.x, edge.to.x), y: max(high.y, edge.to.y) }
   }
 
-  Outline { edges, low, high }
+  band_height = (high.y - low.y) / band_count + 1
+  var bands = List.filled(band_count, List<Edge>())
+  for edge in edges {
+    (bottom, top) = (min(edge.from.y, edge.to.y) - low.y, max(edge.from.y, edge.to.y) - low.y)
+    for band in bottom / band_height..=top / band_height { bands[band].push(edge) }
+  }
+
+  Outline { edges, low, high, bands, band_height }
 }
 
 // Returns the start of an edge that doubles back, or meets one that isn't its neighbor.
@@ -109,10 +122,15 @@ fn first_contact(edges: [Edge]) -> Point? {
   none
 }
 
+// The nearest band, for a point that's above or below them all.
+fn Outline.band_of(self, point: Point) -> Int {
+  (point.y.clamp(@low.y, @high.y) - @low.y) / @band_height
+}
+
 // A point on the rim itself isn't inside.
 pub fn Outline.contains(self, point: Point) -> Bool {
   var is_inside = false
-  for edge in @edges {
+  for edge in @bands[@band_of(point)] {
     if edge.has(point) { return false }
     if edge.passes_right_of(point) { is_inside = not is_inside }
   }
@@ -141,9 +159,19 @@ pub fn Outline.mean_width(self) -> F64 { 2.0 * @area() / @perimeter() }
 
 // How far the point is from the nearest part of the rim.
 pub fn Outline.clearance(self, point: Point) -> F64 {
-  var nearest = F64.infinity()
-  for edge in @edges { nearest = min(nearest, edge.distance_to(point)) }
-  nearest
+  home = @band_of(point)
+  var squared = F64.infinity()
+  for step in 0..band_count {
+    for band in [home - step, home + step] {
+      edges = @bands.get(band) else continue
+      for edge in edges { squared = min(squared, edge.squared_distance_to(point)) }
+    }
+
+    // The bands that are left are at least this far away.
+    if F64(step * @band_height).powi(2) >= squared { break }
+  }
+
+  squared.sqrt()
 }
 
 pub table Direction | dx: Int | dy: Int {

@@ -1,4 +1,4 @@
-import ./fixtures { mm, polygon, winds_around }
+import ./fixtures { Spoke, mm, polygon, star, winds_around }
 
 const notched = [(0, 0), (4, 0), (4, 4), (2, 2), (0, 4)]
 
@@ -56,3 +56,12 @@ test "room ends at the first touch of the rim, even at the tip of a notch" {
 }
 
 expect polygon(notched).spans(3000) == [(0.0, 1000.0), (3000.0, 4000.0)]
+
+type Nearby = Int where -250_000 <= it <= 250_000
+
+test "looking only in nearby bands misses no edge" (spokes: [Spoke; 30], x: Nearby, y: Nearby) {
+  (outline, point) = (star(spokes), Point { x, y })
+  expect outline.contains(point) == winds_around(outline, point)
+  expect outline.edges.map(edge => edge.squared_distance_to(point).sqrt()).min()
+    == outline.clearance(point)
+}
