@@ -8,8 +8,8 @@ import ./grid { Grid }
 import ./outline { Outline, Point }
 
 // The swing that it takes to lift a grain. Grains differ, which gives a line of sand its soft edge.
-const min_grip = 0.015
-const mean_extra_grip = 0.035
+const min_grip = 0.002
+const mean_extra_grip = 0.04
 
 // A grain that hasn't come to rest by then is drawn where it last landed.
 const max_hops = 300
