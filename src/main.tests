@@ -19,7 +19,7 @@ test "it prints a table of pitch ratios and moving regions" with scenarios {
       pattern  ratio     Hz  regions  at the drive
             1  1.000  230.9        1  moves
             2  1.592  367.6        2  moves
-            3  1.592  367.6        2  still         twin of 2
+            3  1.592  367.6        2  still         same pitch as 2
             4  2.130  491.8        4  moves
 
       driven at Hz  ratio  strongest patterns

@@ -20,7 +20,7 @@ fn pattern_table(entries: [Entry]) -> Text {
       "{entry.regions}",
       if entry.is_driven { "moves" } else { "still" },
     ]
-    if entry.twin_of is some(twin) { row.push("twin of {twin}") }
+    if entry.twin_of is some(twin) { row.push("same pitch as {twin}") }
     rows.push(row)
   }
 
