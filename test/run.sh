@@ -30,3 +30,8 @@ expect_text err 'no such file or folder'
 
 expect_exit 0 "$PROGRAM" --help
 expect_text out usage
+
+for example in "$(dirname "$0")"/../examples/*.drum; do
+  expect_exit 0 "$PROGRAM" "$example" -o sand.svg
+  expect_text sand.svg 'class="sand"'
+done
