@@ -14,3 +14,24 @@
 4. Every grain of sand that I pour appears inside the outline.
 5. The pitches are those of my drum, with none skipped, and the sand lies where its skin is still.
 6. A run never writes over my drum file.
+
+## Other rules
+- Of patterns with exactly one pitch, the first is turned to have all the motion at the driving
+  spot. Pitches within 0.1% are marked as the same, and get one picture between them by default.
+- A region is moving if it isn't motionless, by the same 1%. Two that are joined only by a bridge
+  with under a tenth of the weaker one's motion count as two, as the sand shows them.
+- Half as many patterns again as are listed, and four more, are solved for and blended. So a blend
+  may name one that isn't listed.
+- Every pitch is drawn as if the drive were turned up to the same widest swing. If the drive moves
+  no pattern, the sand stays as it was poured.
+- The skin's loss factor is 0.004, for both the blend and the sound. The sound lasts 3 seconds, and
+  is refused if no driven pattern is below 22,050 Hz.
+- The rim is a still line too, so sand gathers along it. A grain's center is what's inside, and the
+  part of its dot that would overlap the hoop is cut off.
+- An outline is one closed line that doesn't touch itself, so it has no holes. The driving spot and
+  the whole of each weight have to be inside it.
+- Places are rounded to a micrometer, and lie within 100 m of 0 0 along each axis. Sizes, masses,
+  densities and tensions are from 0.001 to 1,000,000. Both ranges are there for the arithmetic.
+- A drum is refused if the grid can't resolve it: a mean width under two grid steps, fewer than 25
+  points for each pattern solved, or weights so heavy that rounding would spoil the lowest pitch.
+- The picture is saved before the sound, and stays if the sound is then refused.
