@@ -77,7 +77,7 @@ pub type Outline {
   // The box is cut into level bands, and each lists the edges that reach into it. Sand asks about
   // millions of points, and this way each looks at only a few edges.
   bands: List<List<Edge>>,
-  band_height: Int,
+  band_height: Int where it >= 1,
 }
 
 const band_count = 256
