@@ -67,3 +67,16 @@ test "a drive at the very rim moves nothing" {
   blend = Blend(found, 200.0)
   expect blend.shares(found).is_empty() and blend.swing(found.grid, mm(0, 0)) == 0.0
 }
+
+// A slit all but cuts this drum in two. Of the three lowest patterns, two belong to the right half,
+// where the weight is, and the drive is on the left, in a grid cell that the slit runs through.
+test "a pattern that moves only across a slit from the driving spot is left out" {
+  slit = [
+    "corner 0 0; corner 171 0; corner 171 198; corner 171.2 198; corner 171.2 0",
+    "corner 300 0; corner 300 200; corner 0 200; weight 176 100 4 4; drive 168 100",
+  ]
+  found = solve(slit.join("; "), 3, 1000)
+  ingredients = Blend(found, found.patterns[0].hertz).ingredients
+  expect ingredients.size == 1
+  expect found.patterns[ingredients[0].index].hertz.is_near(413.0, 1.0)
+}

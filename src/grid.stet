@@ -1,12 +1,17 @@
 // A square grid laid over the skin. Only the points inside the outline are kept.
+import hint
 import ./outline { Direction, Outline, Point }
 
 // What's next to a node: another node, or the rim at this fraction of the spacing. Knowing the
 // fraction keeps a slanted or curved rim from acting like a staircase.
 pub type Arm = node(Size) | rim(F64)
 
-// `arms` has one for each of `Direction.all`, and `clearance` is the distance to the rim.
-pub data Node { at: Point, arms: List<Arm>, clearance: F64 }
+pub data Node {
+  at: Point,
+  arms: List<Arm>,  // One for each of `Direction.all`.
+  clearance: F64,   // The distance to the rim.
+  is_by_gap: Bool,  // Whether a slit or a notch may cut it off from some of the skin in its cells.
+}
 
 pub fn Node.arm(self, toward: Direction) -> Arm { @arms[Int(toward)] }
 
@@ -62,11 +67,16 @@ fn Grid.place_nodes(edit self) {
         at = Point { x, y }
         if not @outline.contains(at) { continue }
         @by_column_and_row[(column, row)] = @nodes.size
-        @nodes.push(Node { at, arms: [], clearance: @outline.clearance(at) })
+        clearance = @outline.clearance(at)
+        is_by_gap = clearance < @cell_reach() and @outline.has_gap_near(at, @cell_reach())
+        @nodes.push(Node { at, arms: [], clearance, is_by_gap })
       }
     }
   }
 }
+
+// A little more than a cell's diagonal.
+fn Grid.cell_reach(self) -> F64 { 1.5 * F64(@spacing) }
 
 // The whole spacings from `origin` to `position`, and the fraction of one that's left over.
 fn Grid.steps(self, position: F64, origin: Int) -> (Int, F64) {
@@ -75,17 +85,22 @@ fn Grid.steps(self, position: F64, origin: Int) -> (Int, F64) {
 }
 
 // Visits the nodes around a place, each with its share in a bilinear interpolation. The shares of
-// corners beyond the rim are left out, since nothing moves there.
+// corners beyond the rim are left out, even if they're on the skin again across a slit.
 pub fn Grid.each_share(self, x: F64, y: F64, visit: fn(Size, F64)) {
   (column, across) = @steps(x, @origin.x)
   (row, up) = @steps(y, @origin.y)
   for (dx, x_share) in [(0, 1.0 - across), (1, across)] {
     for (dy, y_share) in [(0, 1.0 - up), (1, up)] {
-      if @by_column_and_row.get((column + dx, row + dy)) is some(node) {
-        visit(node, x_share * y_share)
-      }
+      node = @by_column_and_row.get((column + dx, row + dy)) else continue
+      if @nodes[node].is_by_gap and @is_cut_off(node, x, y) { continue }
+      visit(node, x_share * y_share)
     }
   }
+}
+
+fn Grid.is_cut_off(self, node: Size, x: F64, y: F64) -> Bool {
+  hint.no_inline()  // It's rare, and would slow the sand's inner loop.
+  @outline.parts(@nodes[node].at, Point.nearest(x, y) else panic("a place on the skin is in range"))
 }
 
 // Reads a field that has a value for each node, at any point on the skin.
@@ -100,6 +115,6 @@ pub fn Grid.sample(self, field: [F64], at: Point) -> F64 {
 
   // The rim may run through this cell, and the field has to reach zero there, not at the cell's far
   // side. Near the rim, motion is in proportion to the distance from it.
-  is_near_rim = 0.0 < clearance < 1.5 * F64(@spacing)
+  is_near_rim = 0.0 < clearance < @cell_reach()
   if is_near_rim { value * @outline.clearance(at) / clearance } else { value }
 }

@@ -7,6 +7,7 @@ test "a square's grid leaves out the points on its rim" {
     at: mm(10, 10),
     arms: [:node(1), :node(3), :rim(1.0), :rim(1.0)],
     clearance: 10_000.0,
+    is_by_gap: false,
   }
 }
 
@@ -54,4 +55,38 @@ test "sampling falls to zero at a rim that runs between nodes" {
   ramp = grid.nodes.map(node => F64(100_000 - node.at.x - node.at.y) / 1000.0)
   (x, inset) = (each(40..60), each(0, 1, 5))
   expect grid.sample(ramp, mm(x, 100 - x - inset)).is_near(F64(inset), 1e-9)
+}
+
+test "no node has a share in a place on the other side of a slit" {
+  slit = polygon([(0, 0), (52, 0), (52, 60), (53, 60), (53, 0), (100, 0), (100, 100), (0, 100)])
+  grid = Grid(slit, 100)
+  at = mm(each(51, 54, 59), each(20, 33))
+  var visited = 0
+  grid.each_share(F64(at.x), F64(at.y), (node, _) => {
+    expect (grid.nodes[node].at.x < 52_000) == (at.x < 52_000)
+    visited += 1
+  })
+
+  expect visited == 2
+}
+
+// The slit is 1 mm wide, and runs from the rim toward the middle at any slant.
+test "the nodes with a share in a place are the corners of its cell that can see it" (slant: i8) {
+  x = Int(slant) / 2
+  outline =
+    polygon([(-80, 0), (0, 0), (x, 70), (x + 1, 70), (1, 0), (80, 0), (80, 100), (-80, 100)])
+  grid = Grid(outline, 160)
+  for y in 1..75 by 7 {
+    for beside in [-6, -1, 2, 7] {
+      at = mm(x * y / 70 + beside, y)
+      if not winds_around(outline, at) { continue }
+      var visited = List<Point>()
+      grid.each_share(F64(at.x), F64(at.y), (node, _) => visited.push(grid.nodes[node].at))
+      corners = grid.nodes.map(node => node.at).filter(corner => {
+        [at.x - corner.x, at.y - corner.y].all(offset => -grid.spacing <= offset < grid.spacing)
+      })
+
+      expect Set.of(visited) == Set.of(corners.filter(corner => not outline.parts(corner, at)))
+    }
+  }
 }

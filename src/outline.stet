@@ -138,6 +138,20 @@ pub fn Outline.contains(self, point: Point) -> Bool {
   is_inside
 }
 
+// Whether a straight line between two points touches the rim.
+pub fn Outline.parts(self, from: Point, to: Point) -> Bool {
+  line = Edge { from, to }
+  (first, last) = (@band_of(from), @band_of(to))
+  @bands[min(first, last)..=max(first, last)].any(edges => edges.any(edge => edge.meets(line)))
+}
+
+// False if no line from the point, up to this long, can leave the skin and come back onto it. Such
+// a line would cross one edge from its left, and another from its right.
+pub fn Outline.has_gap_near(self, point: Point, distance: F64) -> Bool {
+  nearby = @edges.filter(edge => edge.squared_distance_to(point) <= distance.powi(2))
+  nearby.any(edge => edge.side(point) >= 0) and nearby.any(edge => edge.side(point) <= 0)
+}
+
 // The width and height of the box around it.
 pub fn Outline.size(self) -> (F64, F64) { (F64(@high.x - @low.x), F64(@high.y - @low.y)) }
 

@@ -65,3 +65,9 @@ test "looking only in nearby bands misses no edge" (spokes: [Spoke; 30], x: Near
   expect outline.edges.map(edge => edge.squared_distance_to(point).sqrt()).min()
     == outline.clearance(point)
 }
+
+test "the rim parts two points if it's anywhere on the line between them" {
+  outline = polygon(notched)
+  expect outline.parts(mm(1, 2), each(mm(3, 2), mm(1, 4), mm(1, -1), Point { x: 3500, y: 3000 }))
+  expect not outline.parts(mm(1, 2), each(mm(1, 2), mm(3, 1), Point { x: 200, y: 3500 }))
+}
