@@ -58,6 +58,11 @@ pub fn lowest(matrix: [Row], count: Int) -> List<Eigenpair> {
   }
 }
 
+// The lowest eigenvalue is at most this, whatever the guess at its vector (Rayleigh's quotient).
+pub fn lowest_at_most(matrix: [Row], guess: [F64]) -> F64 {
+  math.dot(guess, multiply(matrix, guess)) / math.dot(guess, guess)
+}
+
 fn multiply(matrix: [Row], vector: [F64]) -> List<F64> {
   List.filled_by(matrix.size, i => matrix[i].times(i, vector))
 }

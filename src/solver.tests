@@ -37,3 +37,9 @@ test "a tight cluster that's wider than the block is pulled apart" {
     expect pair.value.is_near(2.0 - 2.0 * (pi / 11.0).cos() + 1e-6 * F64(i), 1e-10)
   }
 }
+
+test "no guess puts the lowest eigenvalue too low" (guess: [i8; 6]) {
+  if guess.all(value => value == 0) { return }
+  expect lowest_at_most(strings(1, 6), guess.map(value => F64(value)))
+    >= 2.0 - 2.0 * (pi / 7.0).cos() - 1e-12
+}

@@ -11,6 +11,9 @@ const nodes_per_pattern = 25
 // Eigenvalues as close as this differ only by rounding.
 const tie = 1e-7
 
+// Rounding would spoil an eigenvalue below this.
+const min_eigenvalue = 1000.0 * solver.rounding_error
+
 pub data Pattern {
   hertz: F64,
   shape: List<F64>,  // How far each node moves. The greatest motion, up or down, is 1.
@@ -48,8 +51,14 @@ pub fn Spectrum.solve(drum: Drum, count: Int, points: Int) -> Spectrum {
   }
 
   masses = membrane.masses(drum, grid)
-  var pairs = solver.lowest(membrane.matrix(grid, masses), count)
-  if pairs[0].value < 1000.0 * solver.rounding_error { fail SolveError.too_heavy }
+  matrix = membrane.matrix(grid, masses)
+
+  // The heavier a drum, the slower the solver. Guessing at a tent's shape spares it the heaviest.
+  tent = List.filled_by(masses.size, node => grid.nodes[node].clearance * masses[node].sqrt())
+  if solver.lowest_at_most(matrix, tent) < min_eigenvalue { fail SolveError.too_heavy }
+
+  var pairs = solver.lowest(matrix, count)
+  if pairs[0].value < min_eigenvalue { fail SolveError.too_heavy }
   for edit pair in pairs {
     for node, edit motion in pair.vector { motion /= masses[node].sqrt() }
   }

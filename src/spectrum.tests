@@ -71,3 +71,18 @@ test "a drum that the grid can't resolve is refused" {
   expect solve("circle 400; drive 0 0", 10, 100) fails :too_coarse(250)
   expect solve("circle 40; skin 0.001; weight 0 0 1000000; drive 0 0", 1, 100) fails :too_heavy
 }
+
+test "a drum that's far too heavy is refused at once, even on the usual grid" {
+  expect solve("circle 40; skin 0.001; weight 0 0 1000000; drive 0 0", 22, 10_000) fails :too_heavy
+}
+
+// The limit here is about 1,900 g. A small weight makes no tent, so it takes the solver to tell.
+// decides.
+test "a drum is refused only if its lowest pitch would be spoiled" {
+  expect solve("rectangle 100 100; skin 0.001; weight 0 0 1800 0.01; drive 0 0", 1, 100) succeeds
+  expect solve(
+    "rectangle 100 100; skin 0.001; weight 0 0 2000 0.01; drive 0 0",
+    1,
+    100,
+  ) fails :too_heavy
+}
