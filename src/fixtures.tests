@@ -19,6 +19,12 @@ pub fn star(spokes: [Spoke]) -> Outline {
   }))
 }
 
+// The lines of a drum file for that star.
+pub fn star_lines(spokes: [Spoke]) -> Text {
+  corners = star(spokes).edges.map(edge => edge.from)
+  corners.map(at => "corner {F64(at.x) / 1e3} {F64(at.y) / 1e3}").join("; ")
+}
+
 // Decides "inside" in another way than the program does: by the angle that the rim sweeps.
 pub fn winds_around(outline: Outline, point: Point) -> Bool {
   var angle = 0.0

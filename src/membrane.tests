@@ -16,6 +16,23 @@ test "a weight of any width adds its own mass, centered where it's stuck" {
   expect x_moment.is_near(4.0 * 13.0, 1e-9) and y_moment.is_near(4.0 * -27.0, 1e-9)
 }
 
+test "every weight adds its mass, even where they overlap" (weights: List<(i8, i8, u8)>) {
+  lines = weights.map(((x, y, grams)) => "weight {x} {y} {Int(grams) + 1}\n")
+  drum = parse("rectangle 400 400\nskin 500\ndrive 0 0\n{lines.join("")}")
+  grid = Grid(drum.outline, 100)
+  var grams = 0.0, x_moment = 0.0, y_moment = 0.0
+  for i, mass in masses(drum, grid) {
+    added = (mass - 1.0) * 0.8  // A cell of 40 mm by 40 mm weighs 0.8 g.
+    grams += added
+    x_moment += added * F64(grid.nodes[i].at.x) / 1000.0
+    y_moment += added * F64(grid.nodes[i].at.y) / 1000.0
+  }
+
+  expect grams.is_near(F64(weights.sum(((_, _, part)) => Int(part) + 1)), 1e-6)
+  expect x_moment.is_near(F64(weights.sum(((x, _, part)) => x * (Int(part) + 1))), 1e-4)
+  expect y_moment.is_near(F64(weights.sum(((_, y, part)) => y * (Int(part) + 1))), 1e-4)
+}
+
 test "no eigenvalue is too high for the solver, however near a node is to the rim" (
   spokes: [Spoke; 5],
 ) {

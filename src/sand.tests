@@ -1,4 +1,4 @@
-import ./fixtures { Spoke, drum_of, star, winds_around }
+import ./fixtures { Spoke, drum_of, star, star_lines, winds_around }
 import ./spectrum { Spectrum }
 
 // The sand at the pitch of one of the drum's lowest three patterns.
@@ -31,7 +31,6 @@ test "a seed gives the same sand each time" {
 
 test "every grain is inside a jagged outline" (spokes: [Spoke; 9], seed: Int) {
   outline = star(spokes)
-  corners = outline.edges.map(edge => "corner {F64(edge.to.x) / 1e3} {F64(edge.to.y) / 1e3}")
-  grains = grains_on("{corners.join("; ")}; drive 20 10", 2, 50, seed)
+  grains = grains_on("{star_lines(spokes)}; drive 20 10", 2, 50, seed)
   expect grains.size == 50 and grains.all(at => winds_around(outline, at))
 }

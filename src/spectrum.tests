@@ -1,5 +1,5 @@
 import math { tau }
-import ./fixtures { solve }
+import ./fixtures { Spoke, solve, star_lines }
 
 // The speed of a wave on the usual skin, in meters per second.
 const speed = (3000.0 / 0.26).sqrt()
@@ -42,6 +42,70 @@ test "a heavy weight in the middle bounces like a mass on a spring" {
   expect (found.patterns[0].hertz / expected).is_near(1.0, 0.01)
 }
 
+// This is examples/tabla.drum. The pitches come from integrating the wave equation along a radius,
+// with no grid, for each number of still diameters.
+test "a drum with two layers of paste, and its own skin and tension, has the pitches of theory" {
+  paste = each("weight 0 0 2.6 70; weight 0 0 1.6 50", "weight 0 0 1.6 50; weight 0 0 2.6 70")
+  found = solve("circle 140; skin 250; tension 3300; {paste}; drive 40 15", 6, 2000)
+  for i, hertz in [301.66, 571.78, 571.78, 865.22, 865.37, 865.37] {
+    expect (found.patterns[i].hertz / hertz).is_near(1.0, 0.004)
+  }
+}
+
+// For each node of the usual skin that swings at this pitch, the pull of its springs less what its
+// mass needs, as a full matrix. That times a natural pattern is zero.
+fn imbalance(found: Spectrum, hertz: F64) -> List<List<F64>> {
+  radians_per_cell = tau * hertz / speed * F64(found.grid.spacing) / 1e6
+  List.filled_by(found.masses.size, i => {
+    var row = List.filled(found.masses.size, 0.0)
+    row[i] = -found.masses[i] * radians_per_cell.powi(2)
+    for arm in found.grid.nodes[i].arms {
+      match arm {
+        :node(next) => (row[i], row[next]) = (row[i] + 1.0, -1.0)
+        :rim(fraction) => row[i] += 1.0 / fraction
+      }
+    }
+
+    row
+  })
+}
+
+// Counts without the solver: elimination meets a negative pivot for each pitch below (Sylvester).
+fn pitches_below(found: Spectrum, hertz: F64) -> Int {
+  var rows = imbalance(found, hertz), count = 0
+  for pivot in 0..rows.size {
+    count += Int(rows[pivot][pivot] < 0.0)
+    for i in pivot + 1..rows.size {
+      factor = rows[i][pivot] / rows[pivot][pivot]
+      if factor == 0.0 { continue }
+      for j in pivot..rows.size { rows[i][j] -= factor * rows[pivot][j] }
+    }
+  }
+
+  count
+}
+
+fn expect_the_lowest_patterns(found: Spectrum) {
+  for i, pattern in found.patterns {
+    expect pitches_below(found, pattern.hertz * 0.9999) <= i
+    expect pitches_below(found, pattern.hertz * 1.0001) > i
+    expect imbalance(found, pattern.hertz).all(row => math.dot(row, pattern.shape).abs() < 1e-5)
+    expect pattern.shape.map(motion => motion.abs()).max() == 1.0
+  }
+}
+
+test "an odd drum's patterns are its lowest, with none skipped" (spokes: [Spoke; 6], grams: u8) {
+  weights = "weight 20 -10 {Int(grams) + 1}; weight -15 20 3 10"
+  expect_the_lowest_patterns(solve("{star_lines(spokes)}; {weights}; drive 20 10", 4, 130))
+}
+
+test "no pattern is skipped where several share a pitch" {
+  cross = "corner 1 1; corner 1 5; corner -1 5; corner -1 1; corner -5 1; corner -5 -1; "
+    + "corner -1 -1; corner -1 -5; corner 1 -5; corner 1 -1; corner 5 -1; corner 5 1"
+  outline = each("circle 10", "rectangle 10 10", cross[..])
+  expect_the_lowest_patterns(solve("{outline}; drive 0.7 0.3", 6, 220))
+}
+
 test "a weight never raises a pitch" (x: i8, y: i8, grams: u8) {
   bare = solve("circle 400; drive 0 0", 4, 120)
   loaded = solve("circle 400; drive 0 0; weight {x} {y} {Int(grams) + 1}", 4, 120)
@@ -63,6 +127,15 @@ test "the check refuses patterns that are out of order, repeated, or repeated up
   flipped = Pattern { ..low, shape: low.shape.map(motion => -motion) }
   expect Spectrum.checked(found.grid, [low, high], found.masses) is not none
   expect Spectrum.checked(found.grid, each([high, low], [low, low], [low, flipped]), found.masses)
+    is none
+}
+
+test "the check refuses a repeat that's not next to its first, or that's only a trace" {
+  found = solve("ellipse 300 200; drive 0 0", 3, 100)
+  [low, middle, high] = found.patterns[..] else panic("three were asked for")
+  part = each(1.0, 0.001)
+  shape = List.filled_by(low.shape.size, i => (1.0 - part) * high.shape[i] + part * low.shape[i])
+  expect Spectrum.checked(found.grid, [low, middle, Pattern { ..high, shape }], found.masses)
     is none
 }
 
