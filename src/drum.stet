@@ -1,5 +1,5 @@
 // A drum, and the file that describes one. README.md has the format.
-import ./outline { Outline, Point, micrometers_per_meter, micrometers_per_mm }
+import ./outline { Outline, Point, encloses, micrometers_per_meter, micrometers_per_mm }
 import ./shapes { Knot }
 
 // A mass, a size, a density or a tension. The range keeps every pitch finite and above zero.
@@ -10,7 +10,6 @@ pub data Weight { center: Point, grams: Amount, width_mm: Amount }
 
 pub fn Weight.radius(self) -> F64 { @width_mm * micrometers_per_mm / 2.0 }
 
-// The driving spot and the whole of each weight are on the skin.
 pub type Drum {
   pub readonly outline: Outline,
   pub readonly drive: Point,
@@ -18,6 +17,12 @@ pub type Drum {
   pub readonly density: Amount,  // in grams per square meter
   pub readonly tension: Amount,  // in newtons per meter
 }
+  // The driving spot and the whole of each weight are on the skin.
+  claim encloses(@outline.edges, @drive)
+  claim every patch in @weights {
+    encloses(@outline.edges, patch.center)
+      and not (@outline.clearance(patch.center) < patch.radius())
+  }
 
 // In micrometers per second, on bare skin.
 pub fn Drum.wave_speed(self) -> F64 {

@@ -26,6 +26,8 @@ fn Edge.side(self, point: Point) -> Int {
 }
 
 fn Edge.has(self, point: Point) -> Bool {
+  claim result == lies_on(self, point)
+
   min(@from.y, @to.y) <= point.y <= max(@from.y, @to.y)
     and min(@from.x, @to.x) <= point.x <= max(@from.x, @to.x)
     and @side(point) == 0
@@ -34,6 +36,8 @@ fn Edge.has(self, point: Point) -> Bool {
 // Whether a ray going right from the point crosses the edge. The edge's upper end is left out, so
 // that a ray through a corner counts it once.
 fn Edge.passes_right_of(self, point: Point) -> Bool {
+  claim result == crosses_ray(self, point)
+
   if @from.y <= point.y < @to.y { return @side(point) > 0 }
   @to.y <= point.y < @from.y and @side(point) < 0
 }
@@ -79,8 +83,22 @@ pub type Outline {
   bands: List<List<Edge>>,
   band_height: Int where it >= 1,
 }
+  claim @bands.size == band_count and 0 <= @high.y - @low.y < band_count * @band_height
+  claim every band in 0..band_count {
+    @bands[band] == @edges.filter(edge => edge.reaches(band, @low.y, @high.y, @band_height))
+  }
 
 const band_count = 256
+
+// The nearest band, for a height that's above or below them all.
+fn band_at(y: Coordinate, bottom: Coordinate, top: Coordinate, band_height: Int) -> Int {
+  (y.clamp(bottom, top) - bottom) / band_height
+}
+
+fn Edge.reaches(self, band: Int, bottom: Coordinate, top: Coordinate, band_height: Int) -> Bool {
+  band_at(min(@from.y, @to.y), bottom, top, band_height) <= band
+    and band <= band_at(max(@from.y, @to.y), bottom, top, band_height)
+}
 
 pub type OutlineError = too_few_points | touches_itself(near: Point)
 
@@ -99,11 +117,9 @@ pub fn Outline.new(points: [Point]) -> Outline {
   }
 
   band_height = (high.y - low.y) / band_count + 1
-  var bands = List.filled(band_count, List<Edge>())
-  for edge in edges {
-    (bottom, top) = (min(edge.from.y, edge.to.y) - low.y, max(edge.from.y, edge.to.y) - low.y)
-    for band in bottom / band_height..=top / band_height { bands[band].push(edge) }
-  }
+  bands = List.filled_by(band_count, band => {
+    edges.filter(edge => edge.reaches(band, low.y, high.y, band_height))
+  })
 
   Outline { edges, low, high, bands, band_height }
 }
@@ -122,15 +138,40 @@ fn first_contact(edges: [Edge]) -> Point? {
   none
 }
 
-// The nearest band, for a point that's above or below them all.
-fn Outline.band_of(self, point: Point) -> Int {
-  (point.y.clamp(@low.y, @high.y) - @low.y) / @band_height
+fn Outline.band_of(self, point: Point) -> Int { band_at(point.y, @low.y, @high.y, @band_height) }
+
+// What "inside" means: the point isn't on the rim, and a ray going right from it crosses the rim an
+// odd number of times. This shares nothing with the code that it judges.
+pub spec fn encloses(edges: [Edge], point: Point) -> Bool {
+  not edges.any(edge => lies_on(edge, point))
+    and edges.count(edge => crosses_ray(edge, point)) % 2 == 1
 }
 
-// A point on the rim itself isn't inside.
+// Seen from the point, the edge's two ends are in line, and aren't on the same side of it.
+pub spec fn lies_on(edge: Edge, point: Point) -> Bool {
+  (ax, ay) = (edge.from.x - point.x, edge.from.y - point.y)
+  (bx, by) = (edge.to.x - point.x, edge.to.y - point.y)
+  ax * by == ay * bx and min(ax, bx) <= 0 <= max(ax, bx) and min(ay, by) <= 0 <= max(ay, by)
+}
+
+// One end is above the point and the other isn't, and at the point's height it's to the right.
+pub spec fn crosses_ray(edge: Edge, point: Point) -> Bool {
+  (lower, upper) = if edge.from.y < edge.to.y { (edge.from, edge.to) } else { (edge.to, edge.from) }
+  lower.y <= point.y < upper.y
+    and lower.x * (upper.y - point.y) + upper.x * (point.y - lower.y)
+      > point.x * (upper.y - lower.y)
+}
+
 pub fn Outline.contains(self, point: Point) -> Bool {
+  claim result == encloses(@edges, point)
+  claim never panics
+
   var is_inside = false
-  for edge in @bands[@band_of(point)] {
+  nearby = @bands[@band_of(point)]
+  for i, edge in nearby {
+    invariant not nearby[..i].any(seen => lies_on(seen, point))
+    invariant is_inside == (nearby[..i].count(seen => crosses_ray(seen, point)) % 2 == 1)
+
     if edge.has(point) { return false }
     if edge.passes_right_of(point) { is_inside = not is_inside }
   }

@@ -71,3 +71,36 @@ test "the rim parts two points if it's anywhere on the line between them" {
   expect outline.parts(mm(1, 2), each(mm(3, 2), mm(1, 4), mm(1, -1), Point { x: 3500, y: 3000 }))
   expect not outline.parts(mm(1, 2), each(mm(1, 2), mm(3, 1), Point { x: 200, y: 3500 }))
 }
+
+fn turn(a: Point, b: Point, c: Point) -> Int {
+  (b.x - a.x) * (c.y - a.y) - (b.y - a.y) * (c.x - a.x)
+}
+
+// Solves for where two edges meet, as a fraction of the way along each. Parallel edges are left
+// out.
+fn meet_at_an_angle(a: Edge, b: Edge) -> Bool {
+  [(a, b), (b, a)].all(((line, edge)) => {
+    (start, end) = (turn(line.from, line.to, edge.from), turn(line.from, line.to, edge.to))
+    start != end and 0.0 <= F64(start) / F64(start - end) <= 1.0
+  })
+}
+
+// With no three corners in a row in line, a rim that touches itself does so at an angle somewhere.
+test "an outline is refused just if it touches itself" (corners: [(Small, Small); 6]) {
+  points = corners.first_items(each(4, 5, 6)).map(((x, y)) => mm(x, y))
+  count = points.size
+  edges = List.filled_by(count, i => Edge { from: points[i], to: points[(i + 1) % count] })
+  var touches = false
+  for i, edge in edges {
+    if turn(edge.from, edge.to, points[(i + 2) % count]) == 0 { return }
+    for step in 2..count - 1 {
+      if meet_at_an_angle(edge, edges[(i + step) % count]) { touches = true }
+    }
+  }
+
+  if touches {
+    expect Outline(points) fails :touches_itself(_)
+  } else {
+    expect Outline(points).edges == edges
+  }
+}

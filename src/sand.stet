@@ -5,7 +5,7 @@ import random { Rng }
 import ./blend { Blend }
 import ./drum { Drum }
 import ./grid { Grid }
-import ./outline { Outline, Point }
+import ./outline { Outline, Point, encloses }
 
 // The swing that it takes to lift a grain. Grains differ, which gives a line of sand its soft edge.
 const min_grip = 0.002
@@ -18,7 +18,7 @@ const max_hops = 300
 pub fn settle(drum: Drum, grid: Grid, blend: Blend, count: Size, seed: Int) -> List<Point> {
   // No grain is lost, and every one is inside the outline.
   claim result.size == count
-  claim every grain in result { drum.outline.contains(grain) }
+  claim every grain in result { encloses(drum.outline.edges, grain) }
 
   var rng = random.new(seed), grains = List<Point>()
   reach = longest_hop(drum, blend.hertz)
@@ -38,7 +38,7 @@ fn longest_hop(drum: Drum, hertz: F64) -> F64 {
 
 // Aiming beside a node finds the skin in a try or two, however little of its box the outline fills.
 fn pour(outline: Outline, grid: Grid, edit rng: Rng) -> Point {
-  claim outline.contains(result)
+  claim encloses(outline.edges, result)
 
   loop {
     node = grid.nodes[rng.below(grid.nodes.size)]
@@ -56,7 +56,7 @@ fn bounce(
   edit rng: Rng,
   swing_at: fn(Point) -> F64,
 ) -> Point {
-  claim if outline.contains(start) { outline.contains(result) }
+  claim if encloses(outline.edges, start) { encloses(outline.edges, result) }
 
   grip = min_grip - mean_extra_grip * (1.0 - rng.float()).ln()
   var at = start
