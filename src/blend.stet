@@ -18,7 +18,15 @@ pub type Blend {
   behind: List<F64>,
 }
 
+// Its ingredients are the patterns that move at the driving spot, and each is there once.
+pub spec fn Blend.has_just_the_moving(self, patterns: [Pattern]) -> Bool {
+  @ingredients.map(ingredient => Int(ingredient.index))
+    == range_list(0, patterns.size).filter(i => patterns[i].at_drive.abs() >= 0.01)
+}
+
 pub fn Blend.new(spectrum: Spectrum, hertz: F64) -> Blend {
+  claim identical(result.hertz, hertz) and result.has_just_the_moving(spectrum.patterns)
+
   // A pattern that's motionless at the driving spot is left out, and every other is blended in.
   claim every ingredient in result.ingredients {
     ingredient.index < spectrum.patterns.size

@@ -2,7 +2,7 @@
 import parallel
 import ./blend { Blend }
 import ./drum { Drum }
-import ./outline { Point }
+import ./outline { Point, encloses }
 import ./pitch { Pitch }
 import ./regions
 import ./sand
@@ -21,13 +21,42 @@ pub data Entry {
   twin_of: Int?,  // The pattern before it, if that has the same pitch.
 }
 
-pub data Study { drum: Drum, spectrum: Spectrum, entries: List<Entry>, blends: List<Blend> }
+pub type Study {
+  pub readonly drum: Drum,
+  pub readonly spectrum: Spectrum,
+  pub readonly entries: List<Entry>,
+  pub readonly blends: List<Blend>,
+}
+  // The table has the lowest patterns, each once, and calls just the motionless ones still.
+  claim @entries.size <= @spectrum.patterns.size
+  claim every i, entry in @entries {
+    entry.number == i + 1
+      and identical(entry.hertz, @spectrum.patterns[i].hertz)
+      and entry.is_driven == (@spectrum.patterns[i].at_drive.abs() >= 0.01)
+  }
+  claim every i in 0..@entries.size {
+    every j in 0..i { @entries[j].hertz <= @entries[i].hertz }
+  }
+  claim every blend in @blends { blend.has_just_the_moving(@spectrum.patterns) }
 
 // The pitch is above the patterns that were listed, so its own patterns may not have been found.
 pub data PitchTooHigh { pitch: Pitch, highest_hertz: F64 }
 
 // With no `pitches`, it tries the natural ones that the drive can sound.
 pub fn Study.new(take drum: Drum, listed: Int, points: Int, pitches: [Pitch]) -> Study {
+  require listed >= 1
+
+  claim if succeeds {
+    identical(result.drum, old drum) and result.entries.size == listed
+  }
+
+  // Each pitch that's asked for gets its own blend, in that order.
+  claim if succeeds and not pitches.is_empty() {
+    result.blends.size == pitches.size and every i, pitch in pitches {
+      identical(result.blends[i], Blend(result.spectrum, pitch.in_hertz(result.entries[0].hertz)))
+    }
+  }
+
   // The patterns just above a pitch matter as much as those just below it, so some go unlisted.
   spectrum = Spectrum.solve(drum, listed + listed / 2 + 4, points)
   entries = List.filled_by(listed, index => entry(spectrum, index))
@@ -44,7 +73,23 @@ pub fn Study.new(take drum: Drum, listed: Int, points: Int, pitches: [Pitch]) ->
 // The sand at one pitch.
 pub data Plate { blend: Blend, grains: List<Point> }
 
+// There's a plate for each pitch, with all of its grains, and they're all inside the outline.
+pub spec fn Study.is_poured(self, plates: [Plate], grains: Int) -> Bool {
+  plates.size == @blends.size and every i, plate in plates {
+    identical(plate.blend, @blends[i])
+      and plate.grains.size == grains
+      and every grain in plate.grains { encloses(@drum.outline.edges, grain) }
+  }
+}
+
 pub fn Study.pour(self, grains: Size, seed: Int) -> List<Plate> {
+  claim @is_poured(result, grains)
+
+  // Each plate's sand is what that plate's own blend makes of it.
+  claim every plate in result {
+    plate.grains == sand.settle(@drum, @spectrum.grid, plate.blend, grains, seed)
+  }
+
   parallel.map(@blends, blend => {
     Plate { blend, grains: sand.settle(@drum, @spectrum.grid, blend, grains, seed) }
   })
