@@ -36,6 +36,16 @@ Options is cli.Cli {
 // The ways that a run can fail. Each one holds the message for the user.
 type Failure = refused(Text) | read_failed(Text) | write_failed(Text)
 
+// A run never writes over the drum file: it reads no other, and before each save it has asked
+// whether the two are one file.
+claim never uses files except [io.read_text, io.is_same_file, io.save_or_print]
+
+claim before io.save_or_print(out, _) {
+  out is some(path) and every io.read_text(drum_file, _) returned _ {
+    last io.is_same_file(drum_file, path) returned false
+  }
+}
+
 fn read_drum(file: cli.File) -> Drum {
   text = io.read_text(file.path()) catch e { fail Failure.read_failed("{e}") }
   drum.parse(text) catch e {
@@ -65,6 +75,10 @@ fn save(path: Path, contents: [u8], drum_file: Path) {
 }
 
 fn run(options: Options) {
+  // What's drawn is all the sand that was asked for, poured with the seed that was asked for.
+  claim before picture.svg(drawn, plates, _) { drawn.is_poured(plates, options.grains) }
+  claim before Study.pour(_, _, seed) { seed == options.seed }
+
   described = read_drum(options.drum)
   study = Study(described, options.patterns, options.grid, options.pitches) catch e {
     fail Failure.refused(match e {

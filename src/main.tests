@@ -82,6 +82,29 @@ test "it saves a picture, and still prints the tables" with scenarios {
   })
 }
 
+// The lines of the saved picture that hold its sand.
+fn sand_from(options: Str) -> List<Text> {
+  expect run_command("round -n 2 --grid 300 {options} -o sand.svg").exit_code == 0
+  page = read_file("sand.svg") else panic("it was saved")
+  page.lines().filter(line => line.contains("class=\"sand\"")).map(line => copy line)
+}
+
+test "each seed pours its own sand, and the same each time" with scenarios {
+  with_tool(() => {
+    seeds = [1, 2, 3, 0, -1, -2, 257, 4_294_967_297]
+    sand = seeds.map(seed => sand_from("--grains 5 --seed={seed}"))
+    expect Set.of(sand).size == seeds.size
+    expect sand_from("--grains 5") == sand[0] and sand_from("--grains 5 --seed 3") == sand[2]
+  })
+}
+
+test "it pours as many grains as are asked for, at each pitch" with scenarios {
+  with_tool(() => {
+    expect sand_from("--grains 7 -p 100 -p 1x -p 100").map(line => line.count("h0")) == [7, 7, 7]
+    expect sand_from("--grains 0").map(line => line.count("h0")) == [0, 0]
+  })
+}
+
 test "it saves a sound, but not over the picture, and not a silent one" with scenarios {
   with_tool(() => {
     expect run_command("{quick} --sound tap.wav") == run_command(quick)

@@ -31,7 +31,28 @@ expect_text err 'no such file or folder'
 expect_exit 0 "$PROGRAM" --help
 expect_text out usage
 
+# The drum file is never written over, by whatever name.
+cp round.drum original
+ln -s round.drum soft
+ln round.drum hard
+ln -s . here
+for name in soft hard here/round.drum "$PWD/round.drum"; do
+  for option in -o --sound; do
+    expect_exit 1 "$PROGRAM" round.drum -n 1 --grid 300 "$option" "$name"
+    expect_text err 'would replace the drum file'
+    expect_exit 1 "$PROGRAM" "$name" -n 1 --grid 300 "$option" round.drum
+    expect_text err 'would replace the drum file'
+  done
+done
+cmp round.drum original
+
 for example in "$(dirname "$0")"/../examples/*.drum; do
   expect_exit 0 "$PROGRAM" "$example" -o sand.svg
   expect_text sand.svg 'class="sand"'
+  cp out "$(basename "$example" .drum).tables"
 done
+
+# In theory the tabla's pitches begin 301.66, 571.78, 571.78 and 865.22 Hz.
+expect_text tabla.tables ' 1  1.000   301.6 '
+expect_text tabla.tables ' 2  1.895   571.7 '
+expect_text tabla.tables ' 4  2.866   864.6 '
