@@ -1,4 +1,6 @@
-import ./fixtures { drum_of, winds_around }
+import math { pi }
+import ./fixtures { drum_of, mm, winds_around }
+import ./viewer
 
 const boomerang =
   "corner 0 0; curve 300 40; corner 110 110; curve 40 300; weight 150 50 1; drive 50 90"
@@ -25,6 +27,87 @@ test "every grain that's poured is drawn, inside the rim that's drawn" {
   plates = paths(page, "class=\"sand\"")
   expect plates.map(plate => plate.size) == [grains, grains, grains]
   expect plates.all(plate => plate.all(grain => winds_around(rim, grain)))
+}
+
+test "each plate shows its own grains as dots, above its own pitch" {
+  study = Study(drum_of("rectangle 400 200; drive 110 30"), 3, 800, [])
+  plates = study.pour(20, 1)
+  figures = viewer.figures(svg(study, plates, "drum"))
+
+  // In theory the pitches are 300.2, 379.8 and 484.1 Hz. So coarse a grid comes out a little flat.
+  expect figures[..3].map(figure => figure.captions()) == [
+    ["300.0 Hz · 1.000×", "patterns: 1 (100%)"],
+    ["379.4 Hz · 1.265×", "patterns: 2 (100%)"],
+    ["483.2 Hz · 1.611×", "patterns: 3 (100%)"],
+  ]
+  for i, plate in plates {
+    // The sand is the last thing on the skin. A line of no length shows only if it has round ends.
+    sand = figures[i].tags.last_where(tag => tag.name is not "/g" | "text" | "/text")
+      else panic("a figure has tags")
+    expect sand.strokes() == plate.grains.map(at => (at, 0))
+    expect sand.get("stroke-linecap") == "round" and sand.get("stroke") == "#f6e3b4"
+    expect 0.7 <= figures[i].pixels(sand.number("stroke-width")) <= 2.0
+  }
+}
+
+test "every drawing is upright, true to scale, on the page, and clear of the others" {
+  study = Study(drum_of(boomerang), each(1, 4, 7), 400, [])
+  page = svg(study, study.pour(0, 1), "drum")
+  (sheet_tag, figures) = (viewer.tags(page)[0], viewer.figures(page))
+  expect figures.size == study.blends.size + study.entries.size
+
+  var corners_so_far = List<(F64, F64)>()
+  for figure in figures {
+    // On the page, y points down.
+    (left, bottom) = figure.on_page(study.drum.outline.low)
+    (right, top) = figure.on_page(study.drum.outline.high)
+    expect 0.0 < left and left + 100.0 < right < sheet_tag.number("width")
+    expect 0.0 < top and top + 100.0 < bottom
+    (width, height) = study.drum.outline.size()
+    expect ((right - left) / (bottom - top)).is_near(width / height, 1e-9)
+    for caption in figure.named("text") {
+      expect caption.number("x").is_near((left + right) / 2.0, 1.0)
+      expect bottom < caption.number("y") < min(bottom + 60.0, sheet_tag.number("height"))
+    }
+
+    // They're in reading order: each is to the right of, or below, all those before it.
+    expect corners_so_far.all(((x, y)) => (x < left and y < bottom + 1.0) or y < top)
+    corners_so_far.push((right, bottom))
+  }
+}
+
+test "every drawing marks each weight and the driving spot" {
+  drum = drum_of("circle 400; weight 100 20 1 60; weight -30 -90 2 80; drive 50 -70")
+  study = Study(drum, 1, 200, [])
+  for figure in viewer.figures(svg(study, study.pour(0, 1), "drum")) {
+    circles = figure.named("circle")
+    expect circles.map(circle => (circle.number("cx"), circle.number("cy")))
+      == [(100e3, 20e3), (-30e3, -90e3), (50e3, -70e3)]
+    expect circles[..2].map(circle => circle.number("r")) == [30e3, 40e3]
+  }
+}
+
+// The drive is on the middle line, where the second and fifth patterns are still.
+test "each pattern is drawn with the textbook's shape, and dimmed if it's still at the drive" {
+  study = Study(drum_of("rectangle 400 270; drive 0 50"), 5, 600, [])
+  figures = viewer.figures(svg(study, [], "drum"))
+  (index, across, up, opacity) =
+    each((0, 1, 1, 0.3), (1, 2, 1, 0.1), (2, 1, 2, 0.3), (3, 3, 1, 0.3), (4, 2, 2, 0.1))
+  expect figures[index].captions()[0].starts_with("{index + 1}: ")
+
+  // A pattern is the same upside down, so the lower left corner decides which way is up.
+  is_corner_orange = figures[index].paint("#ff9a4d", mm(-170, -100)) > 0.0
+  for node in study.spectrum.grid.nodes {
+    (x, y) = (F64(node.at.x) / 400e3 + 0.5, F64(node.at.y) / 270e3 + 0.5)
+    motion = (F64(across) * pi * x).sin() * (F64(up) * pi * y).sin()
+    (orange, blue) =
+      (figures[index].paint("#ff9a4d", node.at), figures[index].paint("#4db2ff", node.at))
+    layers = (if is_corner_orange { orange - blue } else { blue - orange }) / opacity
+
+    // There's a layer for each fifth of the greatest motion, or part of a fifth.
+    expect layers.is_near(5.0 * motion + 0.5.copysign(motion), 0.6)
+    expect orange == 0.0 or blue == 0.0
+  }
 }
 
 test "a title can't break the markup" {
