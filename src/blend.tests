@@ -80,3 +80,21 @@ test "a pattern that moves only across a slit from the driving spot is left out"
   expect ingredients.size == 1
   expect found.patterns[ingredients[0].index].hertz.is_near(413.0, 1.0)
 }
+
+// With a loss factor of 0.004, a pattern has half its energy when it's 0.2% off its pitch.
+test "a resonance is as wide as the skin's losses make it" {
+  found = solve("rectangle 400 270; drive 70 50", 1, 100)
+  [peak, beside] = [1.0, each(0.998, 1.002)]
+      .map(ratio => Blend(found, ratio * found.patterns[0].hertz).ingredients[0])
+      .map(part => part.in_step.powi(2) + part.behind.powi(2))[..]
+    else panic("there are two pitches")
+  expect (beside / peak).is_near(0.5, 0.002)
+}
+
+// A hop's length is in proportion to the swing, so the sand depends on this scale.
+test "the widest swing is 1, at a natural pitch or between two" {
+  found = solve("circle 400; weight 60 30 5; drive -70 50", 5, 300)
+  blend = Blend(found, each(1.0, 1.3, 1.5) * found.patterns[0].hertz)
+  widest = found.grid.nodes.map(node => blend.swing(found.grid, node.at)).max()
+  expect widest is some(swing) and swing.is_near(1.0, 1e-9)
+}

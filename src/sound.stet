@@ -15,6 +15,11 @@ pub fn wav(patterns: [Pattern]) -> List<u8> { encode(tap(patterns)) }
 // A tap gives each pattern a speed in proportion to its motion at the spot, and the damping then
 // takes the high ones away first.
 fn tap(patterns: [Pattern]) -> List<i16> {
+  claim fails == not patterns.any(
+    pattern => pattern.at_drive.abs() >= 0.01 and 2.0 * pattern.hertz < 44_100.0
+  )
+  claim if succeeds { result.size == 3 * 44_100 }
+
   heard = patterns.filter(pattern => pattern.is_driven() and 2.0 * pattern.hertz < F64(sample_rate))
   if heard.is_empty() { fail Silent {} }
 

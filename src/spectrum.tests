@@ -91,6 +91,8 @@ fn expect_the_lowest_patterns(found: Spectrum) {
     expect pitches_below(found, pattern.hertz * 1.0001) > i
     expect imbalance(found, pattern.hertz).all(row => math.dot(row, pattern.shape).abs() < 1e-5)
     expect pattern.shape.map(motion => motion.abs()).max() == 1.0
+    momentum = List.filled_by(found.masses.size, node => found.masses[node] * pattern.shape[node])
+    expect (pattern.moving_mass / math.dot(momentum, pattern.shape)).is_near(1.0, 1e-9)
   }
 }
 
