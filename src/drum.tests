@@ -64,3 +64,10 @@ test "any numbers are accepted or refused without a panic" (lines: List<(Keyword
   words = lines.map(((keyword, numbers)) => "{keyword.name} {numbers.map(n => "{n}").join(" ")}")
   _ = complaint(words.join("\n"))
 }
+
+test "a curve is rounded, and a corner isn't" {
+  knots = ["100 0", "0 100", "-100 0", "0 -100"]
+  keyword = each("curve", "corner")
+  drum = parse("drive 0 0\n{knots.map(knot => "{keyword} {knot}").join("\n")}")
+  expect drum.outline.contains(mm(65, 65)) == (keyword == "curve")
+}

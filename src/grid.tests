@@ -21,6 +21,13 @@ test "a slit that's thinner than the spacing still parts its two sides" {
 
 expect Grid(polygon([(0, 0), (1000, 0), (1000, 1), (0, 1)]), 100) fails TooNarrow {}
 
+// The strip's mean width is just under 10 mm. The grid steps are 5 mm, and then 4.9 mm.
+test "an outline has to be two grid steps wide" {
+  strip = polygon([(0, 0), (1000, 0), (1000, 10), (0, 10)])
+  expect Grid(strip, 400) fails TooNarrow {}
+  expect Grid(strip, 420) succeeds
+}
+
 test "the nodes are just the points inside, and their links go both ways" (spokes: [Spoke; 7]) {
   outline = star(spokes)
   grid = Grid(outline, 150)

@@ -83,10 +83,18 @@ pub type Outline {
   bands: List<List<Edge>>,
   band_height: Int where it >= 1,
 }
+  claim every i in 0..@edges.size { is_clear_of_later(@edges, i) }
+
+  // Each band has just the edges that reach into it.
   claim @bands.size == band_count and 0 <= @high.y - @low.y < band_count * @band_height
   claim every band in 0..band_count {
     @bands[band] == @edges.filter(edge => edge.reaches(band, @low.y, @high.y, @band_height))
   }
+
+// The edge meets none after it but its neighbors, which for the first edge include the last.
+spec fn is_clear_of_later(edges: [Edge], i: Int) -> Bool {
+  0 <= i and every j in i + 2..min(edges.size, i + edges.size - 1) { not edges[i].meets(edges[j]) }
+}
 
 const band_count = 256
 
@@ -126,10 +134,18 @@ pub fn Outline.new(points: [Point]) -> Outline {
 
 // Returns the start of an edge that doubles back, or meets one that isn't its neighbor.
 fn first_contact(edges: [Edge]) -> Point? {
+  claim if result is none {
+    every i in 0..edges.size { is_clear_of_later(edges, i) }
+  }
+
   for i, edge in edges {
+    invariant every done in 0..i { is_clear_of_later(edges, done) }
+
     next = edges[(i + 1) % edges.size]
     if edge.has(next.to) or next.has(edge.from) { return next.from }
     for j in i + 2..edges.size {
+      invariant every done in i + 2..min(j, i + edges.size - 1) { not edge.meets(edges[done]) }
+
       are_neighbors = i == 0 and j == edges.size - 1
       if not are_neighbors and edge.meets(edges[j]) { return edges[j].from }
     }

@@ -22,3 +22,28 @@ test "a smooth line goes through its knots, and rounds off their polygon" {
 test "a curve that swings out of range is refused" {
   expect through(rectangle(mm(100_000, 100_000)).map(at => Knot { at, is_smooth: true })) is none
 }
+
+// By how many degrees a closed line turns at one of its points.
+fn turn_at(points: [Point], at: Point) -> F64 {
+  index = points.find(at) else panic("the line goes through its knots")
+  (before, after) = (points[(index - 1).floor_mod(points.size)], points[(index + 1) % points.size])
+  (ax, ay, bx, by) = (at.x - before.x, at.y - before.y, after.x - at.x, after.y - at.y)
+  F64(ax * by - ay * bx).atan2(F64(ax * bx + ay * by)) * 180.0 / pi
+}
+
+// A straight side meets these corners 45° off the vertical, and a curved one 28°, since it's aimed
+// at the next knot's handle.
+test "corners and smooth knots can be mixed, and each stays what it is" {
+  (is_bottom_smooth, turn) = each((true, 56.0), (false, 73.0))
+  knots: List<Knot> = [
+    Knot { at: mm(100, 0), is_smooth: false },
+    Knot { at: mm(0, 100), is_smooth: true },
+    Knot { at: mm(-100, 0), is_smooth: false },
+    Knot { at: mm(0, -100), is_smooth: is_bottom_smooth },
+  ]
+  points = through(knots) else panic("it's in range")
+  expect turn_at(points, mm(each(100, -100), 0)).is_near(turn, 1.0)
+
+  // A curve has 16 sides, and the first from the top goes 8.88 mm across and 1.12 mm down.
+  expect turn_at(points, mm(0, 100)).is_near(14.4, 0.1)
+}
