@@ -98,3 +98,25 @@ test "the widest swing is 1, at a natural pitch or between two" {
   widest = found.grid.nodes.map(node => blend.swing(found.grid, node.at)).max()
   expect widest is some(swing) and swing.is_near(1.0, 1e-9)
 }
+
+// The two seesaws are 0.3% apart, so between them both count, and their timing decides the shape.
+test "between two close pitches, the blend is the sum of damped oscillators" {
+  found = solve("rectangle 400 398; drive {each("-90 60", "90 60", "-90 -60")}", 3, 300)
+  hertz = (found.patterns[1].hertz + found.patterns[2].hertz) / 2.0
+  exact = List.filled_by(found.grid.nodes.size, node => {
+    var x = 0.0, y = 0.0
+    for pattern in found.patterns {
+      (springs, losses) = (pattern.hertz.powi(2) - hertz.powi(2), 0.004 * pattern.hertz.powi(2))
+      size = pattern.at_drive * pattern.shape[node] / pattern.moving_mass / springs.hypot(losses)
+      lag = losses.atan2(springs)
+      (x, y) = (x + size * lag.cos(), y + size * lag.sin())
+    }
+
+    x.hypot(y)
+  })
+
+  (blend, widest) = (Blend(found, hertz), exact.max() else panic("there are nodes"))
+  for i, node in found.grid.nodes {
+    expect blend.swing(found.grid, node.at).is_near(exact[i] / widest, 1e-9)
+  }
+}

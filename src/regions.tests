@@ -22,7 +22,7 @@ test "two halves that are parted by a slit are counted apart" {
 
 test "a faint bridge doesn't join two regions, but a dip does" {
   grid = Grid(fixtures.polygon([(0, 0), (100, 0), (100, 100), (0, 100)]), 100)
-  (bridge, expected) = each((0.05, 2), (0.3, 1))
+  (bridge, expected) = each((0.05, 2), (0.09, 2), (0.11, 1), (0.3, 1))
   expect count(grid, grid.nodes.map(node => if node.at.x == 50_000 { bridge } else { 1.0 }))
     == expected
 }

@@ -34,3 +34,10 @@ test "every grain is inside a jagged outline" (spokes: [Spoke; 9], seed: Int) {
   grains = grains_on("{star_lines(spokes)}; drive 20 10", 2, 50, seed)
   expect grains.size == 50 and grains.all(at => winds_around(outline, at))
 }
+
+// The drum and its lowest pattern are the same from either side, so the sand should be too.
+test "sand doesn't drift to one side" {
+  grains = grains_on("rectangle 400 400; drive 0 0", 0, 3000)
+  expect 1400 < grains.count(at => at.x > 0) < 1600
+  expect 1400 < grains.count(at => at.y > 0) < 1600
+}

@@ -53,6 +53,20 @@ test "with no pitch asked for, a pattern that's still at the driving spot gets n
   expect study.blends.map(blend => blend.hertz) == [0, 2, 3].map(i => study.entries[i].hertz)
 }
 
+test "each entry has its own pattern's ratio and regions" {
+  study = Study(drum_of("rectangle 400 270; drive 120 50"), 6, 800, [])
+  for i, (across, up) in [(1, 1), (2, 1), (1, 2), (3, 1), (2, 2), (3, 2)] {
+    ratio = (F64(across) / 400.0).hypot(F64(up) / 270.0) / (1.0 / 400.0).hypot(1.0 / 270.0)
+    expect study.entries[i].ratio.is_near(ratio, 0.01) and study.entries[i].regions == across * up
+  }
+}
+
+test "a pitch may be as much above the last listed one as the table's rounding could make it" {
+  drum = drum_of("rectangle 400 270; drive 120 50")
+  expect Study(drum, 1, 200, pitches("1.0005x")) succeeds
+  expect Study(drum, 1, 200, pitches("1x 1.002x")) fails PitchTooHigh { .. }
+}
+
 test "half as many patterns again as are listed, and four more, are blended" {
   (listed, solved) = each((1, 5), (4, 10))
   study = Study(drum_of("rectangle 400 270; drive 163 112"), listed, 400, [])
