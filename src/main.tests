@@ -2,6 +2,7 @@
 import server/scenarios {
   CommandResult, check_all_or_nothing, read_file, read_file_bytes, run_command, write_file,
 }
+import ./fixtures
 
 fn with_tool(scene: fn()) {
   scenarios.run(main, autostart: false, files: [("round", "circle 356\ndrive 60 0\n")], scene)
@@ -114,6 +115,14 @@ test "it saves a sound, but not over the picture, and not a silent one" with sce
     write_file("round", "rectangle 400 400\ndrive 199.99 199.99\n")
     expect run_command("{quick} --sound tap.wav")
       == failure(1, "a tap on the driving spot makes no sound that can be recorded")
+  })
+}
+
+test "the saved sound is a tap of every pattern that was solved for" with scenarios {
+  with_tool(() => {
+    expect run_command("{quick} --sound tap.wav").exit_code == 0
+    solved = fixtures.solve("circle 356; drive 60 0", 7, 300)
+    expect read_file_bytes("tap.wav") == sound.wav(solved.patterns)
   })
 }
 

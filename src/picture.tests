@@ -110,6 +110,23 @@ test "each pattern is drawn with the textbook's shape, and dimmed if it's still 
   }
 }
 
+test "what's on the skin is cut off at the rim" {
+  for figure in viewer.figures(sheet(1)) {
+    skin = figure.tags.find_where(tag => tag.get("clip-path") == "url(#skin)") else panic("no clip")
+    expect figure.tags[..skin].all(tag => tag.name is "g" | "use")
+  }
+
+  expect sheet(0).contains("<clipPath id=\"skin\"><use href=\"#rim\"/></clipPath>")
+}
+
+test "the heading describes the drum" {
+  (weight, ending) = each(("", "."), ("; weight 0 0 1", ", and the blue patches are weights."))
+  drum = drum_of("ellipse 300.5 200; skin 410; tension 2200; drive 0 0{weight}")
+  expect viewer.tags(svg(Study(drum, 1, 200, []), [], "oval"))
+      .filter(tag => tag.name == "text")[1].text
+    == "300.5 × 200 mm, with a skin of 410 g/m² at 2200 N/m. The red ring is the driving spot{ending}"
+}
+
 test "a title can't break the markup" {
   page = sheet(0, "<a> & \u{1}")
   expect page.contains("&lt;a&gt; &amp;") and not page.contains("\u{1}")
@@ -137,8 +154,8 @@ test "frames stay on the page and apart, and the drum fits in each" (
 test "each pattern is captioned with its ratio and its regions" {
   study = Study(drum_of("rectangle 400 200; drive 0 0"), 2, 800, [])
   page = svg(study, [], "drum")
-  expect page.contains(">1: 1.000×<") and page.contains(" Hz, 1 region<")
-  expect page.contains(">2: 1.265×<") and page.contains(" Hz, 2 regions<")
+  expect page.contains(">1: 1.000×<") and page.contains(">300.0 Hz, 1 region<")
+  expect page.contains(">2: 1.265×<") and page.contains(">379.4 Hz, 2 regions<")
 }
 
 test "stripes cover the chosen cells, and stop at a gap or the end of a row" {

@@ -49,6 +49,11 @@ cmp round.drum original
 for example in "$(dirname "$0")"/../examples/*.drum; do
   expect_exit 0 "$PROGRAM" "$example" -o sand.svg
   expect_text sand.svg 'class="sand"'
+  expect_text sand.svg ">$(basename "$example")<"
+
+  # Unless it's told otherwise, it lists 12 patterns, and pours 9,000 grains for each pitch.
+  [ "$(grep -c -e moves -e still out)" = 12 ]
+  [ "$(awk -F h0 '/class="sand"/ { print NF - 1 }' sand.svg | sort -u)" = 9000 ]
   cp out "$(basename "$example" .drum).tables"
 done
 
