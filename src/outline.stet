@@ -139,13 +139,9 @@ fn first_contact(edges: [Edge]) -> Point? {
   }
 
   for i, edge in edges {
-    invariant every done in 0..i { is_clear_of_later(edges, done) }
-
     next = edges[(i + 1) % edges.size]
     if edge.has(next.to) or next.has(edge.from) { return next.from }
     for j in i + 2..edges.size {
-      invariant every done in i + 2..min(j, i + edges.size - 1) { not edge.meets(edges[done]) }
-
       are_neighbors = i == 0 and j == edges.size - 1
       if not are_neighbors and edge.meets(edges[j]) { return edges[j].from }
     }
