@@ -5,7 +5,8 @@
   independent patterns that share a pitch, such as a left-right and a front-back seesaw. Both are
   listed, since any weight pulls them apart. "Twice" is taken to mean the same motion.
 - **How still is "motionless"?** A grid never gives an exact zero, so it's taken to mean less than
-  1% of the pattern's greatest motion.
+  1% of the pattern's greatest motion, on the grid. A high pattern that's still in theory can be over
+  that, and is then blended in.
 
 ## Rules that must always hold
 1. Patterns are listed from the lowest pitch upward.
@@ -26,6 +27,9 @@
   no pattern, the sand stays as it was poured.
 - The skin's loss factor is 0.004, for both the blend and the sound. The sound lasts 3 seconds, and
   is refused if no driven pattern is below 22,050 Hz.
+- In the sound, a pattern is as loud as the square of its motion at the driving spot, over the mass
+  that it moves.
+- A slit parts the skin however thin it is: neither the drive nor a weight acts across it.
 - The rim is a still line too, so sand gathers along it. A grain's center is what's inside, and the
   part of its dot that would overlap the hoop is cut off.
 - An outline is one closed line that doesn't touch itself, so it has no holes. The driving spot and

@@ -59,18 +59,43 @@ sounds lower, most of all in its first few patterns. On the usual grid, a round 
 pitches are within 0.1% of theory. Sharp inward corners and tiny weights are less exact, so see how
 much a finer `--grid` changes them.
 
+The grid's error can also lift a pattern that is still in theory over the 1% that counts as moving.
+On a round drum that's driven in the middle, the first is pattern 43 on the usual grid, and a coarser
+grid brings that down. Huge weights slow the solver: one of 10,000 times the skin's mass takes about
+20 seconds, and ten times that takes over a minute.
+
 **Proved**
 - A blend's list of patterns has none that is motionless at the driving spot, and has every other
-  that was solved for. Measuring the motion there, and adding up the list, are only tested.
-- When the sand has settled, there are as many grains as were poured, and each passes the outline's
-  test of "inside". That test itself, and writing the grains into the SVG, are only tested.
+  that was solved for, once. The table's entries call just those patterns still. Measuring the
+  motion there, and adding up the list, are only tested.
+- Each pitch that you ask for gets its own blend, in your order, and sand that's settled by that
+  blend. Reading the pitch, and choosing pitches when you give none, are only tested.
+- The sand that goes to be drawn has as many grains for each pitch as `--grains` says, was poured
+  with your `--seed`, and is all inside the outline. Inside means off the rim, with an odd number of
+  its edges to the right. Writing the grains into the SVG is only tested.
+- The driving spot and each weight's center are inside the outline. No weight is nearer the rim than
+  its radius, and no two edges meet unless they're neighbors. Measuring that distance, and telling
+  whether two edges meet, are only tested.
+- Before each save, the system has said that the output and the drum file aren't one file, and the
+  program changes files in no other way. This doesn't cover another program that swaps them between
+  the question and the save.
+- A tap has 3 seconds of samples, and is refused just if no driven pattern is below 22,050 Hz.
+
+These are about runs that finish. That a run does finish, without a panic, is only tested.
 
 **Checked on every run**
 - The solver's patterns go from the lowest pitch upward, and none repeats another, even upside down.
-  It's proved that this check can't be skipped. Printing them in that order is only tested.
+  It's proved that this check can't be skipped, and that the table's entries are the first of those
+  patterns, each once and in order. That the check knows a repeat when it sees one, and printing the
+  entries, are only tested.
 
 **Only tested**
-- The pitches, with none skipped: against theory for circles, rectangles and a heavy weight, and
-  against published values for the two drums that can't be told apart by ear.
-- The counts of regions, the blends, that sand gathers on the still lines, and the sound.
-- That a run never writes over the drum file, and never leaves half a picture.
+- The pitches: against theory for circles, rectangles, a heavy weight and the tabla's two layers,
+  and against published values for the two drums that can't be told apart by ear.
+- That no pattern is skipped: against a count that doesn't use the solver, on small grids.
+- The counts of regions, the blends, that sand gathers on its own pitch's still lines, and that each
+  seed pours it another way.
+- The picture: that it's upright and to scale, with the right captions, shapes and dimming. Where
+  Chromium is installed, a script also checks that every grain shows in it, at its own place.
+- The sound: each pattern's pitch, how loud it is, and how it fades.
+- That a link doesn't hide the drum file from its check, and that a run never leaves half a picture.
