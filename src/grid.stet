@@ -1,5 +1,4 @@
 // A square grid laid over the skin. Only the points inside the outline are kept.
-import hint
 import ./outline { Direction, Outline, Point }
 
 // What's next to a node: another node, or the rim at this fraction of the spacing. Knowing the
@@ -99,7 +98,6 @@ pub fn Grid.each_share(self, x: F64, y: F64, visit: fn(Size, F64)) {
 }
 
 fn Grid.is_cut_off(self, node: Size, x: F64, y: F64) -> Bool {
-  hint.no_inline()  // It's rare, and would slow the sand's inner loop.
   @outline.parts(@nodes[node].at, Point.nearest(x, y) else panic("a place on the skin is in range"))
 }
 
