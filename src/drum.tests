@@ -71,3 +71,8 @@ test "a curve is rounded, and a corner isn't" {
   drum = parse("drive 0 0\n{knots.map(knot => "{keyword} {knot}").join("\n")}")
   expect drum.outline.contains(mm(65, 65)) == (keyword == "curve")
 }
+
+test "a curve may be closed by giving its first point again" {
+  lines = "drive 0 0\ncurve 150 0\ncurve 0 150\ncurve -150 0\ncurve 0 -150\n"
+  expect parse("{lines}curve 150 0").outline.area() == parse(lines).outline.area()
+}
