@@ -1,6 +1,6 @@
 import math { pi }
-import ./fixtures { mm }
-import ./outline { Outline }
+import ./fixtures { Spoke, mm, star }
+import ./outline { Edge, Outline }
 
 test "a rectangle and an ellipse have their areas" {
   expect Outline(rectangle(mm(30, 20))).area() == 2400e6
@@ -46,4 +46,29 @@ test "corners and smooth knots can be mixed, and each stays what it is" {
 
   // A curve has 16 sides, and the first from the top goes 8.88 mm across and 1.12 mm down.
   expect turn_at(points, mm(0, 100)).is_near(14.4, 0.1)
+}
+
+type Times = Int where 1 <= it <= 3
+
+test "a rim is the same however often each knot is given, and wherever the list starts" (
+  spokes: [Spoke; 5],
+  kinds: [(Bool, Times); 5],
+  start: u8,
+) {
+  var once = List<Knot>(), repeated = List<Knot>()
+  for i, edge in star(spokes).edges {
+    (is_smooth, times) = kinds[i]
+    once.push(Knot { at: edge.from, is_smooth })
+    repeated.grow_by(times, once[i])
+  }
+
+  turned = List.filled_by(repeated.size, i => repeated[(i + start) % repeated.size])
+  expect edges_through(turned) == edges_through(once)
+}
+
+fn edges_through(knots: [Knot]) -> Set<Edge> {
+  points = through(knots) else panic("it's in range")
+  edges =
+    List.filled_by(points.size, i => Edge { from: points[i], to: points[(i + 1) % points.size] })
+  Set.of(edges.filter(edge => edge.from != edge.to))
 }
