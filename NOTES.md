@@ -34,6 +34,8 @@
   part of its dot that would overlap the hoop is cut off.
 - An outline is one closed line that doesn't touch itself, so it has no holes. The driving spot and
   the whole of each weight have to be inside it.
+- A point that's given twice in a row, or both first and last, counts once. It's a corner if either
+  line says so.
 - Places are rounded to a micrometer, and lie within 100 m of 0 0 along each axis. Sizes, masses,
   densities and tensions are from 0.001 to 1,000,000. Both ranges are there for the arithmetic.
 - A drum is refused if the grid can't resolve it: a mean width under two grid steps, fewer than 25

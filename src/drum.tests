@@ -76,3 +76,12 @@ test "a curve may be closed by giving its first point again" {
   lines = "drive 0 0\ncurve 150 0\ncurve 0 150\ncurve -150 0\ncurve 0 -150\n"
   expect parse("{lines}curve 150 0").outline.area() == parse(lines).outline.area()
 }
+
+test "a point that's given as both a curve and a corner is a corner" {
+  rest = "curve 0 150\ncurve -150 0\ncurve 0 -150\ndrive 0 0"
+  (first, second) = each(("curve", "corner"), ("corner", "curve"))
+  lines = each("{first} 150 0\n{second} 150 0\n{rest}", "{first} 150 0\n{rest}\n{second} 150 0")
+  expect parse(lines).outline.edges == parse("corner 150 0\n{rest}").outline.edges
+}
+
+expect complaint("curve 1 1; curve 1 1").ends_with("at least three different points")

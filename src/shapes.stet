@@ -24,7 +24,8 @@ pub fn ellipse(reach: Point) -> List<Point> {
 }
 
 // Returns a closed line through the knots, or none if a curve swings out of range.
-pub fn through(knots: [Knot]) -> List<Point>? {
+pub fn through(given: [Knot]) -> List<Point>? {
+  knots = without_repeats(given)
   var points = List<Point>()
   for i, knot in knots {
     next = knots[(i + 1) % knots.size]
@@ -46,6 +47,20 @@ pub fn through(knots: [Knot]) -> List<Point>? {
   }
 
   points
+}
+
+// Knots in a row at one place are one knot, which is a corner if any of them is.
+fn without_repeats(given: [Knot]) -> List<Knot> {
+  var knots = given.chunks_by(knot => knot.at).map(run => {
+    Knot { at: run[0].at, is_smooth: run.all(knot => knot.is_smooth) }
+  })
+
+  if knots.size > 1 and knots[knots.size - 1].at == knots[0].at {
+    closing = knots.remove(knots.size - 1)
+    if not closing.is_smooth { knots[0] = closing }
+  }
+
+  knots
 }
 
 fn position(knots: [Knot], index: Int) -> Vec2<F64> {
