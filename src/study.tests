@@ -1,5 +1,5 @@
 import math { pi }
-import ./fixtures { drum_of }
+import ./fixtures { drum_of, mm }
 
 fn pitches(words: Str) -> List<Pitch> {
   words.words().map(word => Pitch.read(word) else panic("it's a pitch"))
@@ -71,4 +71,11 @@ test "half as many patterns again as are listed, and four more, are blended" {
   (listed, solved) = each((1, 5), (4, 10))
   study = Study(drum_of("rectangle 400 270; drive 163 112"), listed, 400, [])
   expect study.entries.size == listed and study.blends[0].ingredients.size == solved
+}
+
+// The 7th pattern, the last to be solved for, shares its pitch with the 8th.
+test "a round drum moves the same on both sides of the line through its driving spot" {
+  study = Study(drum_of("circle 356; drive 90 0"), 2, 500, pitches("1.3x"))
+  (blend, grid) = (study.blends[0], study.spectrum.grid)
+  expect blend.swing(grid, mm(0, 110)).is_near(blend.swing(grid, mm(0, -110)), 1e-4)
 }
