@@ -79,3 +79,14 @@ test "a round drum moves the same on both sides of the line through its driving 
   (blend, grid) = (study.blends[0], study.spectrum.grid)
   expect blend.swing(grid, mm(0, 110)).is_near(blend.swing(grid, mm(0, -110)), 1e-4)
 }
+
+test "a blend has the mirror line of its drum and drive, however many patterns are listed" {
+  (shape, is_diagonal) = (each("circle 400", "rectangle 400 400"), each(true, false))
+  drum = drum_of("{shape}; drive 90 {if is_diagonal { 90 } else { 0 }}")
+  study = Study(drum, each(1..=6), 380, pitches("0.5x"))
+  (blend, grid) = (study.blends[0], study.spectrum.grid)
+  for at in grid.nodes.map(node => node.at) {
+    mirrored = if is_diagonal { Point { x: at.y, y: at.x } } else { Point { x: at.x, y: -at.y } }
+    expect blend.swing(grid, at).is_near(blend.swing(grid, mirrored), 1e-4)
+  }
+}
