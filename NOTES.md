@@ -21,8 +21,8 @@
   spot. Pitches within 0.1% are marked as the same, and get one picture between them by default.
 - A region is moving if it isn't motionless, by the same 1%. Two that are joined only by a bridge
   with under a tenth of the weaker one's motion count as two, as the sand shows them.
-- Half as many patterns again as are listed, and four more, are solved for and blended. So a blend
-  may name one that isn't listed.
+- Half as many patterns again as are listed, and four more, are solved for and blended, with up to
+  five others at the same pitch as the last. So a blend may name one that isn't listed.
 - Every pitch is drawn as if the drive were turned up to the same widest swing. If the drive moves
   no pattern, the sand stays as it was poured.
 - The skin's loss factor is 0.004, for both the blend and the sound. The sound lasts 3 seconds, and

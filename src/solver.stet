@@ -22,6 +22,9 @@ const max_degree = 4096
 // Slow progress means that the block ends inside a cluster of eigenvalues, so it's then widened.
 const rounds_per_widening = 20
 
+// Symmetry ties only a few eigenvalues, but a long strip has hundreds that are each near the last.
+const max_extra_pairs = 5
+
 // One row of a matrix. An entry that isn't needed has the value 0.
 pub data Row { diagonal: F64, columns: [u32; 4], values: [F64; 4] }
 
@@ -31,8 +34,9 @@ inline fn Row.times(self, index: Size, vector: [F64]) -> F64 {
   total
 }
 
-// Returns the `count` lowest pairs, from the lowest upward.
-pub fn lowest(matrix: [Row], count: Int) -> List<Eigenpair> {
+// Returns the `count` lowest pairs, from the lowest upward. It goes on for a few more while each
+// value is under `margin` times the one before.
+pub fn lowest(matrix: [Row], count: Int, margin: F64 = 1.0) -> List<Eigenpair> {
   require 1 <= count <= matrix.size
 
   var rng = random.new(1), block = List<List<F64>>(), round = 0, degree = 4
@@ -46,8 +50,9 @@ pub fn lowest(matrix: [Row], count: Int) -> List<Eigenpair> {
     }
 
     var pairs = best_pairs_within(matrix, block)
-    if pairs[..count].all(pair => has_converged(matrix, pair)) {
-      pairs.truncate(count)
+    wanted = end_of_cluster(pairs, count, margin)
+    if pairs[..wanted].all(pair => has_converged(matrix, pair)) {
+      pairs.truncate(wanted)
       return pairs
     }
 
@@ -56,6 +61,13 @@ pub fn lowest(matrix: [Row], count: Int) -> List<Eigenpair> {
     block = parallel.map(pairs, pair => filtered(matrix, pair.vector, cutoff, degree))
     round += 1
   }
+}
+
+fn end_of_cluster(pairs: [Eigenpair], count: Int, margin: F64) -> Int {
+  limit = min(count + max_extra_pairs, pairs.size)
+  var end = count
+  while end < limit and pairs[end].value < margin * pairs[end - 1].value { end += 1 }
+  end
 }
 
 // The lowest eigenvalue is at most this, whatever the guess at its vector (Rayleigh's quotient).

@@ -8,6 +8,9 @@ import ./solver
 // With this many grid points for each pattern, the highest pitch comes out about 2% flat.
 const nodes_per_pattern = 25
 
+// Pitches as close as this, 2 cents, are as good as equal. The grid's own error is about as large.
+pub const same_pitch = 1.001
+
 // Eigenvalues as close as this differ only by rounding.
 const tie = 1e-7
 
@@ -41,7 +44,8 @@ pub type Spectrum {
 
 pub type SolveError = too_narrow | too_coarse(points_needed: Int) | too_heavy
 
-// Finds the `count` lowest patterns, on a grid of about `points` points.
+// Finds the `count` lowest patterns, on a grid of about `points` points. Any more that share the
+// last one's pitch come too, since a blend with only some of them would be lopsided.
 pub fn Spectrum.solve(drum: Drum, count: Int, points: Int) -> Spectrum {
   require count >= 1, points >= 1
 
@@ -57,7 +61,7 @@ pub fn Spectrum.solve(drum: Drum, count: Int, points: Int) -> Spectrum {
   tent = List.filled_by(masses.size, node => grid.nodes[node].clearance * masses[node].sqrt())
   if solver.lowest_at_most(matrix, tent) < min_eigenvalue { fail SolveError.too_heavy }
 
-  var pairs = solver.lowest(matrix, count)
+  var pairs = solver.lowest(matrix, count, margin: same_pitch.powi(2))
   if pairs[0].value < min_eigenvalue { fail SolveError.too_heavy }
   for edit pair in pairs {
     for node, edit motion in pair.vector { motion /= masses[node].sqrt() }

@@ -6,10 +6,7 @@ import ./outline { Point, encloses }
 import ./pitch { Pitch }
 import ./regions
 import ./sand
-import ./spectrum { Spectrum }
-
-// Pitches as close as this, 2 cents, are as good as equal. The grid's own error is about as large.
-const same_pitch = 1.001
+import ./spectrum { Spectrum, same_pitch }
 
 // One line of the table of patterns. Patterns are numbered from 1.
 pub data Entry {
