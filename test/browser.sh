@@ -8,19 +8,7 @@ if ! command -v chromium > /dev/null; then
   exit 0
 fi
 
-# No turn or mirror image of this outline is the same.
-printf 'corner 0 0\ncorner 300 0\ncorner 300 90\ncorner 120 90\ncorner 120 200\ncorner 0 200\n' > ell.drum
-echo 'drive 200 40' >> ell.drum
-"$PROGRAM" ell.drum -n 3 --grid 2000 -p 1.2x --grains 300 -o sand.svg > /dev/null
-"$PROGRAM" ell.drum -n 3 --grid 2000 -p 1.2x --grains 0 -o bare.svg > /dev/null
-
-cat > compare.html <<END
-<img id="sand" src="data:image/svg+xml;base64,$(base64 < sand.svg)">
-<img id="bare" src="data:image/svg+xml;base64,$(base64 < bare.svg)">
-<script>
-const path = "$(sed -n 's/.*class="sand".* d="\([^"]*\)".*/\1/p' sand.svg)";
-END
-cat >> compare.html <<'END'
+cat > compare.js <<'END'
 function pixelsOf(image) {
   const context = new OffscreenCanvas(image.width, image.height).getContext("2d");
   context.drawImage(image, 0, 0);
@@ -42,8 +30,11 @@ onload = () => {
     }
   }
 
-  const grains = [...path.matchAll(/M(\d+) (\d+)/g)].map(([, x, y]) =>
-    [left + (right - left) * x / 300e3, bottom - (bottom - top) * y / 200e3]);
+  // The rim starts at its lower left corner. Its second is the farthest right, and its last the top.
+  const pointsOf = path => [...path.matchAll(/[ML](\S+) ([-\d.]+)/g)].map(([, x, y]) => [+x, +y]);
+  const [[x0, y0], [x1], , , , [, y1]] = pointsOf(rimPath);
+  const grains = pointsOf(sandPath).map(([x, y]) =>
+    [left + (right - left) * (x - x0) / (x1 - x0), bottom - (bottom - top) * (y - y0) / (y1 - y0)]);
   const changed = [...withSand.keys()].filter(i => withSand[i] != without[i]);
   const lit = changed.filter(i => (withSand[i] & 255) > (without[i] & 255) + 10).map(place);
   const isNear = (a, b) => Math.hypot(a[0] - b[0], a[1] - b[1]) < 3;
@@ -51,10 +42,31 @@ onload = () => {
   const stray = changed.map(place).filter(pixel => !grains.some(grain => isNear(grain, pixel)));
   document.body.textContent = `${shown.length} grains show, and ${stray.length} pixels stray`;
 };
+END
+
+# Checks a drum of 30 by 20 units, given the unit and its lower left corner, in millimeters.
+check() {
+  # No turn or mirror image of this outline is the same.
+  printf '%s\n' 'corner 0 0' 'corner 30 0' 'corner 30 9' 'corner 12 9' 'corner 12 20' 'corner 0 20' \
+    'drive 20 4' | awk -v unit="$1" -v x="$2" -v y="$3" '{ print $1, x + unit * $2, y + unit * $3 }' > ell.drum
+  "$PROGRAM" ell.drum -n 3 --grid 2000 -p 1.2x --grains 300 -o sand.svg > /dev/null
+  "$PROGRAM" ell.drum -n 3 --grid 2000 -p 1.2x --grains 0 -o bare.svg > /dev/null
+
+  cat > compare.html <<END
+<img id="sand" src="data:image/svg+xml;base64,$(base64 < sand.svg)">
+<img id="bare" src="data:image/svg+xml;base64,$(base64 < bare.svg)">
+<script>
+const rimPath = "$(sed -n 's/.*id="rim" d="\([^"]*\)".*/\1/p' sand.svg)";
+const sandPath = "$(sed -n 's/.*class="sand".* d="\([^"]*\)".*/\1/p' sand.svg)";
+$(cat compare.js)
 </script>
 END
 
-# The page is our own, and Chromium's sandbox won't start in many containers.
-HOME=$PWD timeout 120 chromium --headless --no-sandbox --disable-gpu --disable-background-networking \
-  --user-data-dir=profile --dump-dom "file://$PWD/compare.html" > verdict 2> log || { cat log; exit 1; }
-grep -q '>300 grains show, and 0 pixels stray<' verdict || { tail -c 200 verdict; exit 1; }
+  # The page is our own, and Chromium's sandbox won't start in many containers.
+  HOME=$PWD timeout 120 chromium --headless --no-sandbox --disable-gpu --disable-background-networking \
+    --user-data-dir=profile --dump-dom "file://$PWD/compare.html" > verdict 2> log || { cat log; exit 1; }
+  grep -q '>300 grains show, and 0 pixels stray<' verdict || { echo "$*: $(tail -c 200 verdict)"; exit 1; }
+}
+
+check 10 0 0
+check 10 9000 0
