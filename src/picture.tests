@@ -163,3 +163,20 @@ test "stripes cover the chosen cells, and stop at a gap or the end of a row" {
   expect stripes(grid, node => node is 1 | 2 | 3 | 5)
     == "M35000 10000h-20000M15000 20000h-10000M35000 20000h-10000"
 }
+
+type Meters = Int where -99 <= it <= 99
+
+// Chromium starts to leave things out at 2^23 units from 0 0, whatever they're then scaled by.
+test "a drum of any size, anywhere, is drawn with numbers that a browser can paint" (
+  x: Meters,
+  y: Meters,
+  size: u8,
+) {
+  (left, bottom, side) = (1000 * x, 1000 * y, 1000 * min(Int(size) + 1, 100 - max(x, y)))
+  corners = "corner {left} {bottom}; corner {left + side} {bottom}; corner {left} {bottom + side}"
+  study = Study(drum_of("{corners}; drive {left + 300} {bottom + 300}"), 1, 200, [])
+  for tag in viewer.tags(svg(study, study.pour(5, 1), "drum")) {
+    numbers = tag.attributes.split_in(ascii_set("MLZh ()\"")).filter_map(word => word.to_float())
+    expect numbers.all(number => number.abs() < 8e6)
+  }
+}

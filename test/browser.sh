@@ -70,3 +70,8 @@ END
 
 check 10 0 0
 check 10 9000 0
+
+# The farthest drum, one that's nearly the largest, and a tiny one.
+check 10 -100000 99800
+check 6000 -90000 -60000
+check 0.1 0 0
