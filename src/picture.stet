@@ -1,5 +1,5 @@
-// The sheet of drawings, as SVG. Each drum is drawn in its own micrometers, so a grain is written
-// with the very numbers that were found to be inside the outline.
+// The sheet of drawings, as SVG. Each drum is drawn in its own millimeters, to the micrometer, so a
+// grain is written at the very place that was found to be inside the outline.
 import markup
 import ./drum { Drum }
 import ./grid { Grid }
@@ -41,8 +41,13 @@ pub fn svg(study: Study, plates: [Plate], title: Str) -> Text {
   page.xml()
 }
 
+// In micrometers, a place that's 9 m from 0 0 would be too far out for a browser to paint.
+fn in_mm(micrometers: Int) -> F64 { F64(micrometers) / micrometers_per_mm }
+
+fn place(at: Point) -> Text { "{in_mm(at.x)} {in_mm(at.y)}" }
+
 fn rim_path(outline: Outline) -> Text {
-  "M{outline.edges.map(edge => "{edge.from.x} {edge.from.y}").join("L")}Z"
+  "M{outline.edges.map(edge => place(edge.from)).join("L")}Z"
 }
 
 fn header(drum: Drum, title: Str) -> Html {
@@ -76,10 +81,10 @@ fn frames(outline: Outline, count: Int, columns: Int, top: Int) -> (List<Frame>,
   (placed, top + count.ceil_div(columns) * row_height)
 }
 
-// How many of the drum's micrometers a pixel stands for, with a little room left for the hoop.
+// How many of the drum's millimeters a pixel stands for, with a little room left for the hoop.
 fn Frame.pixel(self, outline: Outline) -> F64 {
   (width, height) = outline.size()
-  max(width / F64(@width - 10), height / F64(@height - 10))
+  max(width / F64(@width - 10), height / F64(@height - 10)) / micrometers_per_mm
 }
 
 // Draws the drum with `content` on its skin, and two lines of caption.
@@ -87,7 +92,7 @@ fn Frame.figure(self, outline: Outline, content: Html, label: Str, detail: Str) 
   pixel = @pixel(outline)
   (x, bottom) = (@x + @width / 2, @y + @height)
   center = outline.center()
-  transform = "translate({x} {@y + @height / 2}) scale({1.0 / pixel} {-1.0 / pixel}) translate({-center.x} {-center.y})"
+  transform = "translate({x} {@y + @height / 2}) scale({1.0 / pixel} {-1.0 / pixel}) translate({in_mm(-center.x)} {in_mm(-center.y)})"
   """
     <g transform="{transform}">
     <use href="#rim" fill="none" stroke="#7d5a36" stroke-width="{8.0 * pixel}" stroke-linejoin="round"/>
@@ -142,7 +147,7 @@ fn pattern_figure(study: Study, entry: Entry, frame: Frame) -> Html {
     for level in [0.0, 0.2, 0.4, 0.6, 0.8] {
       path = stripes(grid, node => motion_of(shape[node]) == motion and shape[node].abs() > level)
       layers.push("""
-        <path stroke="{color}" stroke-opacity="{opacity}" stroke-width="{grid.spacing}" d="{path}"/>
+        <path stroke="{color}" stroke-opacity="{opacity}" stroke-width="{in_mm(grid.spacing)}" d="{path}"/>
 
         """)
     }
@@ -165,7 +170,7 @@ fn stripes(grid: Grid, is_chosen: fn(Int) -> Bool) -> Text {
     if not is_chosen(index) { continue }
     run += grid.spacing
     if node.arm(:right) is :node(next) and is_chosen(next) { continue }
-    path.add("M{node.at.x + grid.spacing / 2} {node.at.y}h{-run}")
+    path.add("M{in_mm(node.at.x + grid.spacing / 2)} {in_mm(node.at.y)}h{in_mm(-run)}")
     run = 0
   }
 
@@ -173,19 +178,19 @@ fn stripes(grid: Grid, is_chosen: fn(Int) -> Bool) -> Text {
 }
 
 // A line of no length with round ends is a dot.
-fn dots(grains: [Point]) -> Text { grains.map(at => "M{at.x} {at.y}h0").join("") }
+fn dots(grains: [Point]) -> Text { grains.map(at => "M{place(at)}h0").join("") }
 
 fn markers(drum: Drum, pixel: F64) -> List<Html> {
   var marks = List<Html>()
   for weight in drum.weights {
-    radius = max(weight.radius(), 2.0 * pixel)
+    radius = max(weight.width_mm / 2.0, 2.0 * pixel)
     marks.push("""
-      <circle cx="{weight.center.x}" cy="{weight.center.y}" r="{radius}" fill="#6f9fd8" fill-opacity="0.3"/>
+      <circle cx="{in_mm(weight.center.x)}" cy="{in_mm(weight.center.y)}" r="{radius}" fill="#6f9fd8" fill-opacity="0.3"/>
       """)
   }
 
   marks.push("""
-    <circle cx="{drum.drive.x}" cy="{drum.drive.y}" r="{4.0 * pixel}" fill="#14161b" stroke="#ff6b57" stroke-width="{1.5 * pixel}"/>
+    <circle cx="{in_mm(drum.drive.x)}" cy="{in_mm(drum.drive.y)}" r="{4.0 * pixel}" fill="#14161b" stroke="#ff6b57" stroke-width="{1.5 * pixel}"/>
     """)
   marks
 }

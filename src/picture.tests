@@ -14,7 +14,9 @@ fn sheet(grains: Size, title: Str = "drum") -> Text {
 fn paths(page: Str, attribute: Str) -> List<List<Point>> {
   page.lines().filter(line => line.contains(attribute)).map(line => {
     data = (line.cut_text(" d=\"").1 else panic("a path has data")).cut('"').0
-    numbers = data.replace("h0", "").split_in(ascii_set("MLZ ")).filter_map(word => word.to_int())
+    numbers = data.replace("h0", "")
+      .split_in(ascii_set("MLZ "))
+      .filter_map(word => viewer.micrometers(word))
     List.filled_by(numbers.size / 2, i => Point { x: numbers[2 * i], y: numbers[2 * i + 1] })
   })
 }
@@ -82,8 +84,8 @@ test "every drawing marks each weight and the driving spot" {
   for figure in viewer.figures(svg(study, study.pour(0, 1), "drum")) {
     circles = figure.named("circle")
     expect circles.map(circle => (circle.number("cx"), circle.number("cy")))
-      == [(100e3, 20e3), (-30e3, -90e3), (50e3, -70e3)]
-    expect circles[..2].map(circle => circle.number("r")) == [30e3, 40e3]
+      == [(100.0, 20.0), (-30.0, -90.0), (50.0, -70.0)]
+    expect circles[..2].map(circle => circle.number("r")) == [30.0, 40.0]
   }
 }
 
@@ -145,8 +147,8 @@ test "frames stay on the page and apart, and the drum fits in each" (
     expect placed[..i].all(
       other => other.x + other.width < frame.x or other.y + other.height < frame.y
     )
-    expect outline.size().0 / frame.pixel(outline) < F64(frame.width)
-    expect outline.size().1 / frame.pixel(outline) < F64(frame.height)
+    expect outline.size().0 / 1000.0 / frame.pixel(outline) < F64(frame.width)
+    expect outline.size().1 / 1000.0 / frame.pixel(outline) < F64(frame.height)
   }
 }
 
@@ -160,8 +162,7 @@ test "each pattern is captioned with its ratio and its regions" {
 
 test "stripes cover the chosen cells, and stop at a gap or the end of a row" {
   grid = Grid(fixtures.polygon([(0, 0), (40, 0), (40, 40), (0, 40)]), 16)
-  expect stripes(grid, node => node is 1 | 2 | 3 | 5)
-    == "M35000 10000h-20000M15000 20000h-10000M35000 20000h-10000"
+  expect stripes(grid, node => node is 1 | 2 | 3 | 5) == "M35 10h-20M15 20h-10M35 20h-10"
 }
 
 type Meters = Int where -99 <= it <= 99

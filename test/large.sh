@@ -23,7 +23,7 @@ printf '1 1 in tune\n6 2 in tune\n15 3 in tune\n30 4 in tune\n' | diff - driven
 
 # Each of those four pitches shows every grain, within the 178 mm radius.
 grep 'class="sand"' sand.svg | tr M '\n' | tr h ' ' | awk '
-  /^-?[0-9]/ && $1 * $1 + $2 * $2 < 178001 * 178001 { inside++ }
+  /^-?[0-9]/ && $1 * $1 + $2 * $2 < 178.001 * 178.001 { inside++ }
   END { if (inside != 4 * 50000) { print inside " grains are inside"; exit 1 } }'
 
 [ "$(head -c 4 tap.wav)" = RIFF ]
