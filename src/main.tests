@@ -140,3 +140,11 @@ test "whatever fails, the picture is the old one or the new one" with scenarios 
     check_all_or_nothing("{quick} -o sand.svg")
   })
 }
+
+// In theory pattern 7 is at 523 Hz. On this grid, one point carries nearly all of the weight.
+test "it warns if a weight is too small and heavy for the grid" with scenarios {
+  with_tool(() => {
+    write_file("magnet", "circle 356\ndrive 125 50\nweight 0 0 5 5\n")
+    expect run_command("magnet -n 7 --grid 1000").stdout.contains("Raise --grid")
+  })
+}
