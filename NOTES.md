@@ -40,4 +40,6 @@
   densities and tensions are from 0.001 to 1,000,000. Both ranges are there for the arithmetic.
 - A drum is refused if the grid can't resolve it: a mean width under two grid steps, fewer than 25
   points for each pattern solved, or weights so heavy that rounding would spoil the lowest pitch.
+- A listed pattern gets a warning under the table if its waves are less than about eight grid steps
+  long, on bare skin or at the center of a weight. The run still succeeds.
 - The picture is saved before the sound, and stays if the sound is then refused.

@@ -57,7 +57,9 @@ Lengths are in millimeters, y points up, and `#` starts a comment. A drum needs 
 The skin is an ideal one, evenly stretched, with no stiffness and no air around it. A real drum
 sounds lower, most of all in its first few patterns. On the usual grid, a round drum's first dozen
 pitches are within 0.1% of theory. Sharp inward corners and tiny weights are less exact, so see how
-much a finer `--grid` changes them.
+much a finer `--grid` changes them. Waves are shortest under a small, heavy weight, and a line under
+the table warns you from which pattern they're too short for the grid. From there up, pitches may be
+far out, in the wrong order or missing.
 
 The grid's error can also lift a pattern that is still in theory over the 1% that counts as moving.
 On a round drum that's driven in the middle, the first is pattern 43 on the usual grid, and a coarser

@@ -1,9 +1,9 @@
 // The skin as masses joined by springs: stiffness * shape = eigenvalue * mass * shape, with the
 // five-point Laplacian for its stiffness. The unit of mass is the bare skin of one grid cell.
-import math { tau }
+import math { pi, tau }
 import ./drum { Drum, Weight }
 import ./grid { Grid, Node }
-import ./outline { micrometers_per_meter }
+import ./outline { Point, micrometers_per_meter }
 import ./solver { Row }
 
 // A short arm to the rim is a stiff one.
@@ -71,4 +71,28 @@ pub fn matrix(grid: Grid, node_masses: [F64]) -> List<Row> {
 
 pub fn hertz(drum: Drum, grid: Grid, eigenvalue: F64) -> F64 {
   eigenvalue.sqrt() * drum.wave_speed() / (tau * F64(grid.spacing))
+}
+
+// A wave that turns this far in one grid step, so about eight steps long, comes out 2% flat.
+const max_radians_per_step = 0.75
+
+// Mass at a single node bends the skin as a patch would whose radius is this much of a step.
+const node_radius = 0.2
+
+// The highest pitch whose waves the grid can follow, even where the skin is heaviest. The nodes'
+// masses would hide a weight that's narrower than a cell, so this looks at the weights themselves.
+pub fn highest_resolved_hertz(drum: Drum, grid: Grid) -> F64 {
+  heaviest =
+    drum.weights.map(weight => density_at(weight.center, drum, grid)).max() else drum.density
+  hertz(drum, grid, max_radians_per_step.powi(2) * drum.density / heaviest)
+}
+
+// In grams per square meter, with every weight that covers the point.
+fn density_at(point: Point, drum: Drum, grid: Grid) -> F64 {
+  drum.density + drum.weights.sum(weight => {
+    radius = max(weight.radius(), node_radius * F64(grid.spacing))
+    distance = F64(point.x - weight.center.x).hypot(F64(point.y - weight.center.y))
+    if distance > radius { return 0.0 }
+    weight.grams / (pi * (radius / micrometers_per_meter).powi(2))
+  })
 }

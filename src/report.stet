@@ -3,7 +3,9 @@ import unicode
 import ./blend { Share }
 import ./study { Entry, Study }
 
-pub fn text(study: Study) -> Text { "{pattern_table(study.entries)}\n{blend_table(study)}" }
+pub fn text(study: Study) -> Text {
+  "{pattern_table(study.entries)}{warning(study.entries)}\n{blend_table(study)}"
+}
 
 // Drums of everyday sizes get one decimal place, and huge ones enough to tell their pitches apart.
 pub fn format_hertz(hertz: F64) -> Text {
@@ -25,6 +27,11 @@ fn pattern_table(entries: [Entry]) -> Text {
   }
 
   unicode.format_table(rows, [:right, :right, :right, :right])
+}
+
+fn warning(entries: [Entry]) -> Text {
+  first = entries.first_where(entry => entry.is_rough) else return ""
+  "Patterns from {first.number} up may be wrong, since their waves are too short for this grid. Raise --grid.\n"
 }
 
 fn blend_table(study: Study) -> Text {

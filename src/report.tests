@@ -49,3 +49,15 @@ test "whatever the weight, a pitch that's listed with no warning is within 3% of
   // A thin layer of paste needs no warning.
   if grams / width.powi(2) < 0.0005 { expect first_rough == 7 }
 }
+
+fn warning_for(lines: Str) -> Text { warning(Study(drum_of(lines), 4, 400, []).entries) }
+
+test "weights that are piled up count together, and those that are apart don't" {
+  drum = "circle 400; drive 90 0; weight 0 0 8 100"
+  expect warning_for("{drum}; weight 120 0 8 100") == ""
+  expect warning_for("{drum}; weight 10 0 8 100; weight 0 10 8 100")
+    .starts_with("Patterns from 2 up ")
+}
+
+// With one row of points, its lowest pitch comes out 10% flat.
+expect warning_for("rectangle 900 10; drive 0 0").starts_with("Patterns from 1 up ")

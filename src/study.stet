@@ -2,6 +2,7 @@
 import parallel
 import ./blend { Blend }
 import ./drum { Drum }
+import ./membrane
 import ./outline { Point, encloses }
 import ./pitch { Pitch }
 import ./regions
@@ -15,7 +16,8 @@ pub data Entry {
   ratio: F64,
   regions: Int,
   is_driven: Bool,
-  twin_of: Int?,  // The pattern before it, if that has the same pitch.
+  is_rough: Bool,  // Whether its waves are too short for the grid.
+  twin_of: Int?,   // The pattern before it, if that has the same pitch.
 }
 
 pub type Study {
@@ -56,7 +58,8 @@ pub fn Study.new(take drum: Drum, listed: Int, points: Int, pitches: [Pitch]) ->
 
   // The patterns just above a pitch matter as much as those just below it, so some go unlisted.
   spectrum = Spectrum.solve(drum, listed + listed / 2 + 4, points)
-  entries = List.filled_by(listed, index => entry(spectrum, index))
+  resolved_hertz = membrane.highest_resolved_hertz(drum, spectrum.grid)
+  entries = List.filled_by(listed, index => entry(spectrum, index, resolved_hertz))
   wanted = if pitches.is_empty() {
     natural_pitches(entries)
   } else {
@@ -112,7 +115,7 @@ fn checked_hertz(pitch: Pitch, entries: [Entry]) -> F64 {
   hertz
 }
 
-fn entry(spectrum: Spectrum, index: Size) -> Entry {
+fn entry(spectrum: Spectrum, index: Size, resolved_hertz: F64) -> Entry {
   pattern = spectrum.patterns[index]
   has_twin = index > 0 and pattern.hertz <= spectrum.patterns[index - 1].hertz * same_pitch
   Entry {
@@ -121,6 +124,7 @@ fn entry(spectrum: Spectrum, index: Size) -> Entry {
     ratio: spectrum.ratio(pattern.hertz),
     regions: regions.count(spectrum.grid, pattern.shape),
     is_driven: pattern.is_driven(),
+    is_rough: pattern.hertz > resolved_hertz,
     twin_of: if has_twin { index } else { none },
   }
 }
