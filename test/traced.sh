@@ -18,3 +18,9 @@ check() {
 }
 
 check 231.0 'x = 178 * c; y = 178 * s'
+
+# A square has thousands of edges at one height, and as many above one another.
+check 253.2 'far = sqrt(c * c > s * s ? c * c : s * s); x = 150 * c / far; y = 150 * s / far'
+
+# On its corner, it has long slanted sides.
+check 253.2 'far = (sqrt(c * c) + sqrt(s * s)) / sqrt(2); x = 150 * c / far; y = 150 * s / far'
