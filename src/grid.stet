@@ -44,10 +44,14 @@ pub fn Grid.new(outline: Outline, wanted: Int) -> Grid {
   grid.place_nodes()
   for (column, row), index in grid.by_column_and_row {
     grid.nodes[index].arms = Direction.all.map(toward => {
-      room = outline.room(grid.nodes[index].at, toward) / F64(spacing)
       beyond = grid.by_column_and_row.get((column + toward.dx, row + toward.dy))
+      is_far_from_rim = grid.nodes[index].clearance > grid.cell_reach()
+      if is_far_from_rim {
+        return Arm.node(beyond else panic("every point inside is a node"))
+      }
 
       // A slit can run between two nodes.
+      room = outline.room(grid.nodes[index].at, toward) / F64(spacing)
       if beyond is some(next) and room > 1.0 { Arm.node(next) } else { Arm.rim(room) }
     })
   }

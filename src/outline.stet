@@ -46,7 +46,42 @@ fn Edge.straddles(self, other: Edge) -> Bool {
   @side(other.from).sign() * @side(other.to).sign() < 0
 }
 
+// An upright box, by its lower left and upper right corners.
+data Bounds { low: Point, high: Point }
+
+fn Edge.bounds(self) -> Bounds {
+  Bounds { low: @from, high: @from }.joined(Bounds { low: @to, high: @to })
+}
+
+fn Bounds.joined(self, other: Bounds) -> Bounds {
+  Bounds {
+    low: Point { x: min(@low.x, other.low.x), y: min(@low.y, other.low.y) },
+    high: Point { x: max(@high.x, other.high.x), y: max(@high.y, other.high.y) },
+  }
+}
+
+fn Bounds.overlaps(self, other: Bounds) -> Bool {
+  @low.x <= other.high.x
+    and other.low.x <= @high.x
+    and @low.y <= other.high.y
+    and other.low.y <= @high.y
+}
+
+spec fn Bounds.holds(self, point: Point) -> Bool {
+  @low.x <= point.x <= @high.x and @low.y <= point.y <= @high.y
+}
+
+fn bounds_of(edges: [Edge]) -> Bounds {
+  require not edges.is_empty()
+  claim every edge in edges { result.holds(edge.from) and result.holds(edge.to) }
+
+  var bounds = edges[0].bounds()
+  for edge in edges { bounds = bounds.joined(edge.bounds()) }
+  bounds
+}
+
 fn Edge.meets(self, other: Edge) -> Bool {
+  if not @bounds().overlaps(other.bounds()) { return false }
   @has(other.from)
     or @has(other.to)
     or other.has(@from)
@@ -118,12 +153,7 @@ pub fn Outline.new(points: [Point]) -> Outline {
   if edges.size < 3 { fail OutlineError.too_few_points }
   if first_contact(edges) is some(near) { fail OutlineError.touches_itself(near) }
 
-  var low = edges[0].from, high = edges[0].from
-  for edge in edges {
-    low = Point { x: min(low.x, edge.to.x), y: min(low.y, edge.to.y) }
-    high = Point { x: max(high.x, edge.to.x), y: max(high.y, edge.to.y) }
-  }
-
+  Bounds { low, high } = bounds_of(edges)
   band_height = (high.y - low.y) / band_count + 1
   bands = List.filled_by(band_count, band => {
     edges.filter(edge => edge.reaches(band, low.y, high.y, band_height))
@@ -132,18 +162,35 @@ pub fn Outline.new(points: [Point]) -> Outline {
   Outline { edges, low, high, bands, band_height }
 }
 
+// A traced rim has too many edges to compare each pair, so it's boxed in stretches of this many.
+const stretch_size = 256
+
 // Returns the start of an edge that doubles back, or meets one that isn't its neighbor.
 fn first_contact(edges: [Edge]) -> Point? {
   claim if result is none {
     every i in 0..edges.size { is_clear_of_later(edges, i) }
   }
 
+  stretches = List.filled_by(edges.size.ceil_div(stretch_size), n => {
+    bounds_of(edges[n * stretch_size..min((n + 1) * stretch_size, edges.size)])
+  })
+
   for i, edge in edges {
     next = edges[(i + 1) % edges.size]
     if edge.has(next.to) or next.has(edge.from) { return next.from }
-    for j in i + 2..edges.size {
-      are_neighbors = i == 0 and j == edges.size - 1
-      if not are_neighbors and edge.meets(edges[j]) { return edges[j].from }
+
+    // The last edge is a neighbor of the first.
+    end = if i == 0 { edges.size - 1 } else { edges.size }
+    var j = i + 2
+    while j < end {
+      invariant every k in i + 2..min(j, end) { not edge.meets(edges[k]) }
+
+      if stretches[j / stretch_size].overlaps(edge.bounds()) {
+        if edge.meets(edges[j]) { return edges[j].from }
+        j += 1
+      } else {
+        j = (j / stretch_size + 1) * stretch_size
+      }
     }
   }
 

@@ -104,3 +104,10 @@ test "an outline is refused just if it touches itself" (corners: [(Small, Small)
     expect Outline(points).edges == edges
   }
 }
+
+test "a crossing is found anywhere on a rim of many edges" {
+  var points = star(List.filled(700, Spoke(200))).edges.map(edge => edge.from)
+  index = each(0, 161, 162, 255, 256, 349, 350, 511, 512, 605, 606, 699)
+  points[index] = Point { x: -2 * points[index].x + 500, y: -2 * points[index].y + 500 }
+  expect Outline(points) fails :touches_itself(_)
+}
