@@ -75,6 +75,15 @@ fn save(path: Path, contents: [u8], drum_file: Path) {
 }
 
 fn run(options: Options) {
+  // What's studied is the drum that was read, with the patterns, grid and pitches that were asked
+  // for.
+  claim before Study.new(studied, listed, points, pitches) {
+    listed == options.patterns
+      and points == options.grid
+      and identical(pitches, options.pitches[..])
+      and every read_drum(_) returned given { identical(studied, given) }
+  }
+
   // What's drawn is all the sand that was asked for, poured with the seed that was asked for.
   claim before picture.svg(drawn, plates, _) { drawn.is_poured(plates, options.grains) }
   claim before Study.pour(_, _, seed) { seed == options.seed }
