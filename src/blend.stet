@@ -39,6 +39,16 @@ pub fn Blend.new(spectrum: Spectrum, hertz: F64) -> Blend {
     }
   }
 
+  // The motion is worked out from the moving patterns alone, so no other can add to it.
+  claim identical(
+    (result.in_step, result.behind),
+    add_up(
+      spectrum.grid,
+      spectrum.patterns.filter(pattern => pattern.at_drive.abs() >= 0.01),
+      hertz,
+    ),
+  )
+
   var ingredients = List<Ingredient>()
   for index, pattern in spectrum.patterns {
     if pattern.is_driven() {
@@ -47,7 +57,8 @@ pub fn Blend.new(spectrum: Spectrum, hertz: F64) -> Blend {
     }
   }
 
-  (in_step, behind) = add_up(spectrum, ingredients)
+  moving = spectrum.patterns.filter(pattern => pattern.is_driven())
+  (in_step, behind) = add_up(spectrum.grid, moving, hertz)
   Blend { hertz, ingredients, in_step, behind }
 }
 
@@ -59,13 +70,14 @@ fn response(pattern: Pattern, hertz: F64) -> (F64, F64) {
   (scale * detuning, scale * damping)
 }
 
-fn add_up(spectrum: Spectrum, ingredients: [Ingredient]) -> (List<F64>, List<F64>) {
-  var in_step = List.filled(spectrum.grid.nodes.size, 0.0), behind = copy in_step
-  if ingredients.is_empty() { return (in_step, behind) }
-  for ingredient in ingredients {
-    for node, motion in spectrum.patterns[ingredient.index].shape {
-      in_step[node] += ingredient.in_step * motion
-      behind[node] += ingredient.behind * motion
+fn add_up(grid: Grid, patterns: [Pattern], hertz: F64) -> (List<F64>, List<F64>) {
+  var in_step = List.filled(grid.nodes.size, 0.0), behind = copy in_step
+  if patterns.is_empty() { return (in_step, behind) }
+  for pattern in patterns {
+    (part_in_step, part_behind) = response(pattern, hertz)
+    for node, motion in pattern.shape {
+      in_step[node] += part_in_step * motion
+      behind[node] += part_behind * motion
     }
   }
 
