@@ -148,3 +148,30 @@ test "it warns if a weight is too small and heavy for the grid" with scenarios {
     expect run_command("magnet -n 7 --grid 1000").stdout.contains("Raise --grid")
   })
 }
+
+// A thorough run damages this file, to look for a panic anywhere from reading it to saving.
+test "a drum file with an outline of its own, weights and a skin goes all the way through"
+    with scenarios {
+  with_tool(() => {
+    write_file(
+      "pear",
+      """
+        # A pear, with a corner for its stalk.
+        corner 0 180
+        curve -110.5 -20
+        curve 0 -120
+        curve 110.5 -20
+
+        weight 30 -40 0.5
+        weight -20 10 2 60  # paste
+        skin 300
+        tension 2500
+        drive 40 20
+        """,
+    )
+    expect run_command(
+      "pear -n 1 --grid 150 --grains 5 -p 0.9x -o sand.svg --sound tap.wav"
+    ).exit_code == 0
+    expect read_file("sand.svg")?.count("h0") == 5
+  })
+}
