@@ -6,7 +6,14 @@
   listed, since any weight pulls them apart. "Twice" is taken to mean the same motion.
 - **How still is "motionless"?** A grid never gives an exact zero, so it's taken to mean less than
   1% of the pattern's greatest motion, on the grid. A high pattern that's still in theory can be over
-  that, and is then blended in.
+  that, and is then blended in. A higher limit would drop patterns that really move, and a finer
+  usual grid would slow every run.
+- **Should a drum be refused if a weight is too small and heavy for the grid?** It gets a warning,
+  since the patterns below the warning are good. Rule 5 can't be relied on from there up. Refusing
+  would turn away 10 g of putty on a 14-inch head, with the usual options.
+- **Should the sand at a pitch depend on how many patterns are listed?** Only the lowest are
+  blended, as the spec says, so between natural pitches it does. Solving for the driven skin directly
+  would end that, but would let in the patterns that are nearly motionless at the drive.
 
 ## Rules that must always hold
 1. Patterns are listed from the lowest pitch upward.

@@ -62,14 +62,18 @@ the table warns you from which pattern they're too short for the grid. From ther
 far out, in the wrong order or missing.
 
 The grid's error can also lift a pattern that is still in theory over the 1% that counts as moving.
-On a round drum that's driven in the middle, the first is pattern 43 on the usual grid, and a coarser
-grid brings that down. Huge weights slow the solver: one of 10,000 times the skin's mass takes about
-20 seconds, and ten times that takes over a minute.
+On a round drum that's driven in the middle, the first is pattern 43 on the usual grid, and pattern 11
+with `--grid 1000`. Both are still with `--grid 40000`. Between natural pitches, the lines of sand
+shift with `-n`, most of all near the driving spot, since more patterns are then blended.
+
+Huge weights slow the solver: one of 10,000 times the skin's mass takes about 20 seconds, and ten
+times that takes a minute or more.
 
 **Proved**
 - A blend's list of patterns has none that is motionless at the driving spot, and has every other
-  that was solved for, once. The table's entries call just those patterns still. Measuring the
-  motion there, and adding up the list, are only tested.
+  that was solved for, once. Its motion is worked out from those moving patterns alone. The table's
+  entries call just the motionless ones still. Measuring the motion at the spot, and the arithmetic
+  of the sum, are only tested.
 - Each pitch that you ask for gets its own blend, in your order, and sand that's settled by that
   blend. Reading the pitch, and choosing pitches when you give none, are only tested.
 - The sand that goes to be drawn has as many grains for each pitch as `--grains` says, was poured
@@ -83,7 +87,8 @@ grid brings that down. Huge weights slow the solver: one of 10,000 times the ski
   the question and the save.
 - A tap has 3 seconds of samples, and is refused just if no driven pattern is below 22,050 Hz.
 
-These are about runs that finish. That a run does finish, without a panic, is only tested.
+These are about runs that finish. That a run does finish, without a panic or a wrong refusal, is only
+tested. So is that the outline is the one that your file describes.
 
 **Checked on every run**
 - The solver's patterns go from the lowest pitch upward, and none repeats another, even upside down.
@@ -94,7 +99,10 @@ These are about runs that finish. That a run does finish, without a panic, is on
 **Only tested**
 - The pitches: against theory for circles, rectangles, a heavy weight and the tabla's two layers,
   and against published values for the two drums that can't be told apart by ear.
-- That no pattern is skipped: against a count that doesn't use the solver, on small grids.
+- That no pattern is skipped: against a count that doesn't use the solver, on small grids. That
+  count shares the grid, so it can't see a pattern that the grid is too coarse for.
+- That a pitch with no warning is within 3% of theory: on a round drum, with weights of many sizes
+  in its middle.
 - The counts of regions, the blends, that sand gathers on its own pitch's still lines, and that each
   seed pours it another way.
 - The picture: that it's upright and to scale, with the right captions, shapes and dimming. Where
