@@ -175,3 +175,70 @@ test "a drum file with an outline of its own, weights and a skin goes all the wa
     expect read_file("sand.svg")?.count("h0") == 5
   })
 }
+
+test "a round drum with paste in its middle, driven there, has plates for its rings alone"
+    with scenarios {
+  with_tool(() => {
+    write_file("head.drum", "circle 254\nweight 0 0 6.7 138\ndrive 0 0\n")
+    expect run_command("head.drum -o sand.svg").stdout == """
+      pattern  ratio     Hz  regions  at the drive
+            1  1.000  214.5        1  moves
+            2  1.729  370.9        2  still
+            3  1.729  370.9        2  still         same pitch as 2
+            4  2.478  531.6        4  still
+            5  2.478  531.7        4  still         same pitch as 4
+            6  2.613  560.5        2  moves
+            7  3.250  697.3        6  still
+            8  3.250  697.3        6  still         same pitch as 7
+            9  3.385  726.3        4  still
+           10  3.385  726.3        4  still         same pitch as 9
+           11  4.038  866.3        8  still
+           12  4.039  866.5        8  still         same pitch as 11
+
+      driven at Hz  ratio  strongest patterns
+             214.5  1.000  1 (100%)
+             560.5  2.613  6 (100%)
+
+      """
+    expect read_file("sand.svg") is some(svg)
+      and svg.count("class=\"sand\"") == 2
+      and not svg.contains("may be wrong")
+  })
+}
+
+test "a round drum whose drive or paste is off center moves in other patterns too" with scenarios {
+  with_tool(() => {
+    write_file("head.drum", "circle 254\nweight 0 0 6.7 138\ndrive 60 0\n")
+    expect run_command("head.drum -n 6 -p 1x").stdout == """
+      pattern  ratio     Hz  regions  at the drive
+            1  1.000  214.5        1  moves
+            2  1.729  370.9        2  moves
+            3  1.729  370.9        2  still         same pitch as 2
+            4  2.478  531.6        4  still
+            5  2.478  531.7        4  moves         same pitch as 4
+            6  2.613  560.5        2  moves
+
+      driven at Hz  ratio  strongest patterns
+             214.5  1.000  1 (100%)
+
+      """
+
+    write_file("head.drum", "circle 254\nweight 20 0 6.7 138\ndrive 0 0\n")
+    expect run_command("head.drum -n 6").stdout == """
+      pattern  ratio     Hz  regions  at the drive
+            1  1.000  216.6        1  moves
+            2  1.725  373.6        2  still
+            3  1.727  374.1        2  moves
+            4  2.465  533.9        4  moves
+            5  2.465  534.0        4  still         same pitch as 4
+            6  2.581  559.1        2  moves
+
+      driven at Hz  ratio  strongest patterns
+             216.6  1.000  1 (100%)
+             374.1  1.727  3 (100%)
+             533.9  2.465  6 (66%), 4 (33%)
+             559.1  2.581  6 (100%)
+
+      """
+  })
+}

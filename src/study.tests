@@ -90,3 +90,18 @@ test "a blend has the mirror line of its drum and drive, however many patterns a
     expect blend.swing(grid, at).is_near(blend.swing(grid, mirrored), 1e-4)
   }
 }
+
+// The grid gives the third pattern of rings almost the pitch of a pair with four still diameters.
+test "a pattern with still diameters keeps its own shape, even at the pitch of one of rings" {
+  study = Study(drum_of("circle 356; weight 0 0 15.3 190; drive 0 0"), 13, 10_000, [])
+  expect study.entries[10..].map(listed => (listed.regions, listed.is_driven))
+    == [(8, false), (8, false), (3, true)]
+  expect study.blends[2].ingredients.map(part => part.index + 1) == [1, 6, 13]
+}
+
+test "a bare round drum that's driven in the middle moves only in rings" {
+  (listed, points, rings) = each((12, 1000, 2), (46, 10_000, 4))
+  study = Study(drum_of("circle 356; drive 0 0"), listed, points, [])
+  expect study.entries.filter(entry => entry.is_driven).map(entry => entry.number)
+    == [1, 6, 15, 30][..rings]
+}
