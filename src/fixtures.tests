@@ -1,5 +1,5 @@
 // Shapes and drums that several modules' tests share.
-import math { tau }
+import math { pi, tau }
 import ./drum { Drum, parse }
 import ./outline { Outline, Point }
 import ./spectrum { Spectrum }
@@ -44,4 +44,27 @@ pub fn drum_of(lines: Str) -> Drum { parse(lines.replace("; ", "\n")) }
 
 pub fn solve(lines: Str, count: Int, points: Int) -> Spectrum {
   Spectrum.solve(drum_of(lines), count, points)
+}
+
+// How many pitches of the usual skin, 400 mm across with a weight in its middle, are below this one
+// and have so many still diameters. It uses no grid: it follows the wave equation outward in the
+// logarithm of the radius, and the motion changes sign once for each such pitch (Sturm).
+pub fn round_pitches_below(hertz: F64, diameters: Int, grams: F64, width_mm: F64) -> Int {
+  edge = width_mm / 2000.0
+  rings = [(edge / 100.0, edge, 0.26 + grams / 1000.0 / (pi * edge * edge)), (edge, 0.2, 0.26)]
+  var count = 0, motion = 1.0, slope = F64(diameters)
+  for (inner, outer, density) in rings {
+    step = (outer / inner).ln() / 500.0
+    for i in 0..500 {
+      radius = inner * ((F64(i) + 0.5) * step).exp()
+      bend = F64(diameters).powi(2) - (tau * hertz * radius).powi(2) * density / 3000.0
+      halfway = motion + slope * step / 2.0
+      slope += bend * halfway * step
+      next = halfway + slope * step / 2.0
+      if next * motion < 0.0 { count += 1 }
+      motion = next
+    }
+  }
+
+  count
 }

@@ -1,5 +1,4 @@
-import math { pi, tau }
-import ./fixtures { drum_of }
+import ./fixtures { drum_of, round_pitches_below }
 
 fn named(fractions: [F64]) -> Text {
   strongest(List.filled_by(fractions.size, i => Share { number: i + 1, fraction: fractions[i] }))
@@ -8,30 +7,11 @@ fn named(fractions: [F64]) -> Text {
 expect named([0.4, 0.3, 0.2, 0.1]) == "1 (40%), 2 (30%), 3 (20%)"
 expect named([0.98, 0.011, 0.009]) == "1 (98%), 2 (1%)"
 
-// How many pitches of the usual skin, 400 mm across with a weight in its middle, are below this
-// one. It uses no grid: for each number of still diameters, it follows the wave equation outward in
-// the logarithm of the radius, and the motion changes sign once for each such pitch (Sturm).
+// A pattern that has still diameters comes as a pair.
 fn true_pitches_below(hertz: F64, grams: F64, width_mm: F64) -> Int {
-  edge = width_mm / 2000.0
-  rings = [(edge / 100.0, edge, 0.26 + grams / 1000.0 / (pi * edge * edge)), (edge, 0.2, 0.26)]
-  var count = 0
-  for diameters in 0..8 {
-    var motion = 1.0, slope = F64(diameters)
-    for (inner, outer, density) in rings {
-      step = (outer / inner).ln() / 500.0
-      for i in 0..500 {
-        radius = inner * ((F64(i) + 0.5) * step).exp()
-        bend = F64(diameters).powi(2) - (tau * hertz * radius).powi(2) * density / 3000.0
-        halfway = motion + slope * step / 2.0
-        slope += bend * halfway * step
-        next = halfway + slope * step / 2.0
-        if next * motion < 0.0 {
-          count += if diameters == 0 { 1 } else { 2 }
-        }
-
-        motion = next
-      }
-    }
+  var count = round_pitches_below(hertz, 0, grams, width_mm)
+  for diameters in 1..8 {
+    count += 2 * round_pitches_below(hertz, diameters, grams, width_mm)
   }
 
   count

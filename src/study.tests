@@ -1,5 +1,5 @@
 import math { pi }
-import ./fixtures { drum_of, mm }
+import ./fixtures { drum_of, mm, round_pitches_below }
 
 fn pitches(words: Str) -> List<Pitch> {
   words.words().map(word => Pitch.read(word) else panic("it's a pitch"))
@@ -104,4 +104,43 @@ test "a bare round drum that's driven in the middle moves only in rings" {
   study = Study(drum_of("circle 356; drive 0 0"), listed, points, [])
   expect study.entries.filter(entry => entry.is_driven).map(entry => entry.number)
     == [1, 6, 15, 30][..rings]
+}
+
+// Judges a round drum that's driven in the middle by theory, which uses no grid.
+fn expect_just_rings_to_move(grams: F64, width_mm: F64, listed: Int, points: Int) {
+  drum = drum_of("circle 400; weight 0 0 {grams} {width_mm}; drive 0 0")
+  study = Study(drum, listed, points, pitches("1x"))
+  var moving = 0
+  for entry in study.entries.filter(entry => not entry.is_rough) {
+    moving += Int(entry.is_driven)
+    expect round_pitches_below(entry.hertz * 0.97, 0, grams, width_mm) <= moving
+    expect round_pitches_below(entry.hertz * 1.03, 0, grams, width_mm) >= moving
+    if entry.is_driven { expect entry.regions == moving }
+  }
+
+  // The blend is the same all the way around, so no other pattern is in it, listed or not.
+  grid = study.spectrum.grid
+  blend = Blend(study.spectrum, study.entries[listed - 1].hertz)
+  for ring in grid.nodes.map(node => node.at).group_by(at => at.x * at.x + at.y * at.y).values() {
+    expect ring.all(at => blend.swing(grid, at).is_near(blend.swing(grid, ring[0]), 0.01))
+  }
+}
+
+type PasteWidth = Int where 1 <= it <= 399
+type Listed = Int where 1 <= it <= 15
+
+test "whatever the paste, grid and count, just the rings of a centered drum move" (
+  half_grams: u8,
+  width: PasteWidth,
+  listed: Listed,
+  more_points: u8,
+) {
+  points = 40 * listed + 150 + 2 * Int(more_points)
+  expect_just_rings_to_move(F64(half_grams) / 2.0 + 0.001, F64(width), listed, points)
+}
+
+// Here the third pattern of rings passes a pair with four still diameters, so the grid mixes them
+// in every proportion. With 5 listed, the solved patterns end among the three.
+test "just the rings of a centered drum move, as more paste takes one past another pattern" {
+  expect_just_rings_to_move(17.0 + 0.25 * F64(each(0..=20)), 214.0, each(5, 14), 1000)
 }
