@@ -26,6 +26,9 @@
 ## Other rules
 - Of patterns with exactly one pitch, the first is turned to have all the motion at the driving
   spot. Pitches within 0.1% are marked as the same, and get one picture between them by default.
+- A `circle` with its drive and every weight at 0 0, to the micrometer, moves only in its patterns of
+  rings. Where the grid mixes rings with another pattern, the rings are listed at the pitch of the mix
+  that had the most of them. So its pitches are the same wherever it's driven.
 - A region is moving if it isn't motionless, by the same 1%. Two that are joined only by a bridge
   with under a tenth of the weaker one's motion count as two, as the sand shows them.
 - Half as many patterns again as are listed, and four more, are solved for and blended, with up to

@@ -61,10 +61,13 @@ much a finer `--grid` changes them. Waves are shortest under a small, heavy weig
 the table warns you from which pattern they're too short for the grid. From there up, pitches may be
 far out, in the wrong order or missing.
 
-The grid's error can also lift a pattern that is still in theory over the 1% that counts as moving.
-On a round drum that's driven in the middle, the first is pattern 43 on the usual grid, and pattern 11
-with `--grid 1000`. Both are still with `--grid 40000`. Between natural pitches, the lines of sand
-shift with `-n`, most of all near the driving spot, since more patterns are then blended.
+If a `circle` has its drive and all of its weights at 0 0, just the patterns of rings move, at any
+`--grid` and `-n`, below any that's warned of. On every other drum, the grid's error can still lift a
+pattern that is motionless in theory over the 1% that counts as moving. That includes a round outline
+that's traced, or written as an `ellipse`. A finer `--grid` lessens the error.
+
+Between natural pitches, the lines of sand shift with `-n`, most of all near the driving spot, since
+more patterns are then blended.
 
 Huge weights slow the solver: one of 10,000 times the skin's mass takes about 20 seconds, and ten
 times that takes a minute or more.
@@ -103,6 +106,8 @@ tested. So is that the outline is the one that your file describes.
   count shares the grid, so it can't see a pattern that the grid is too coarse for.
 - That a pitch with no warning is within 3% of theory: on a round drum, with weights of many sizes
   in its middle.
+- That just the rings of a centered `circle` move, and that none of them is dropped: against theory,
+  with paste of many sizes, on many grids.
 - The counts of regions, the blends, that sand gathers on its own pitch's still lines, and that each
   seed pours it another way.
 - The picture: that it's upright and to scale, with the right captions, shapes and dimming. Where

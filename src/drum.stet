@@ -16,6 +16,7 @@ pub type Drum {
   pub readonly weights: List<Weight>,
   pub readonly density: Amount,  // in grams per square meter
   pub readonly tension: Amount,  // in newtons per meter
+  is_circle: Bool,
 }
   // The driving spot and the whole of each weight are on the skin.
   claim encloses(@outline.edges, @drive)
@@ -28,6 +29,12 @@ pub type Drum {
 pub fn Drum.wave_speed(self) -> F64 {
   kilograms_per_square_meter = @density / 1000.0
   (@tension / kilograms_per_square_meter).sqrt() * micrometers_per_meter
+}
+
+// Whether it's a circle with its driving spot and every weight at its center, which is 0 0.
+pub fn Drum.is_concentric(self) -> Bool {
+  center = Point { x: 0, y: 0 }
+  @is_circle and @drive == center and @weights.all(patch => patch.center == center)
 }
 
 // These suit an ordinary plastic head, and a blob of putty.
@@ -55,6 +62,7 @@ table Keyword | operands: Str {
 // What the lines so far have said. A weight comes with the number of its line.
 type Draft {
   shape: List<Point>? = none,
+  is_circle: Bool = false,
   knots: List<Knot> = [],
   drive: Point? = none,
   weights: List<(Int, Weight)> = [],
@@ -81,7 +89,10 @@ fn Draft.add(edit self, line: Int, words: [Str]) {
   misuse = mistake("expected {keyword.name} {keyword.operands}")
   numbers = words[1..].map(word => word.to_float() else fail misuse)
   match (keyword, numbers[..]) {
-    (:circle, [width]) => set_once(edit @shape, shapes.ellipse(reach(width, width)), "outline")
+    (:circle, [width]) => {
+      set_once(edit @shape, shapes.ellipse(reach(width, width)), "outline")
+      @is_circle = true
+    }
     (:ellipse, [width, height]) =>
       set_once(edit @shape, shapes.ellipse(reach(width, height)), "outline")
     (:rectangle, [width, height]) =>
@@ -144,6 +155,7 @@ fn Draft.finish(self) -> Drum {
     weights: @weights.map(((_, patch)) => patch),
     density: @density else usual_density,
     tension: @tension else usual_tension,
+    is_circle: @is_circle,
   }
 }
 

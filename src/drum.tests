@@ -60,6 +60,20 @@ expect complaint("circle 100; weight 400 0 1; drive 0 0")
 
 expect complaint("circle 100; weight 40 0 1 15; drive 0 0") == "accepted"
 
+test "a drum is concentric if it's a circle with its drive and all of its weights at its center" {
+  (lines, expected) = each(
+    ("circle 90; drive 0 0", true),
+    ("drive 0 0; weight 0 0 1; weight 0 0 2 60; circle 90", true),
+    ("circle 90; drive 0.001 0", false),
+    ("circle 90; drive 0 -0.001", false),
+    ("circle 90; drive 0 0; weight 0 0 1; weight 0 0.001 1", false),
+    ("circle 90; drive 9 0; weight 9 0 1", false),
+    ("ellipse 90 89; drive 0 0", false),
+    ("rectangle 90 90; drive 0 0", false),
+  )
+  expect fixtures.drum_of(lines).is_concentric() == expected
+}
+
 test "any numbers are accepted or refused without a panic" (lines: List<(Keyword, List<F64>)>) {
   words = lines.map(((keyword, numbers)) => "{keyword.name} {numbers.map(n => "{n}").join(" ")}")
   _ = complaint(words.join("\n"))

@@ -60,6 +60,12 @@ test "a tap on a rectangle has the textbook's mix of pitches" {
   }
 }
 
+// On this grid, the 12th pattern is mixed with the 13th, which is of rings.
+test "a tap in the middle of a round drum sounds its rings alone" {
+  patterns = solve("circle 400; weight 0 0 21 214; drive 0 0", 15, 1000).patterns
+  expect tap(patterns) == tap([0, 5, 12].map(i => patterns[i]))
+}
+
 test "a higher pitch fades sooner, by a loss factor of 0.004" {
   hertz = each(200.0, 700.0)
   samples = tap([tone(200.0, 1.0), tone(700.0, 1.0)])

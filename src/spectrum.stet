@@ -3,6 +3,7 @@ import ./drum { Drum }
 import ./grid { Grid }
 import ./jacobi { Eigenpair }
 import ./membrane
+import ./rings
 import ./solver
 
 // With this many grid points for each pattern, the highest pitch comes out about 2% flat.
@@ -68,11 +69,15 @@ pub fn Spectrum.solve(drum: Drum, count: Int, points: Int) -> Spectrum {
   }
 
   face_the_drive(edit pairs, shape => grid.sample(shape, drum.drive))
-  patterns = pairs.map(pair => {
-    shape = scaled_to_peak(pair.vector)
+
+  // Only rings move at the center of a round drum, whatever the grid's error leaves there.
+  var shapes = pairs.map(pair => pair.vector), can_move = List.filled_by(pairs.size, i => i)
+  if drum.is_concentric() { can_move = rings.separate(edit shapes, grid, masses) }
+  patterns = List.filled_by(pairs.size, i => {
+    shape = scaled_to_peak(shapes[i])
     Pattern {
-      hertz: membrane.hertz(drum, grid, pair.value),
-      at_drive: grid.sample(shape, drum.drive),
+      hertz: membrane.hertz(drum, grid, pairs[i].value),
+      at_drive: if can_move.has(i) { grid.sample(shape, drum.drive) } else { 0.0 },
       moving_mass: overlap(shape, shape, masses),
       shape,
     }
@@ -122,7 +127,7 @@ fn scaled_to_peak(shape: [F64]) -> List<F64> {
   shape.map(motion => motion / peak)
 }
 
-fn overlap(a: [F64], b: [F64], masses: [F64]) -> F64 {
+pub fn overlap(a: [F64], b: [F64], masses: [F64]) -> F64 {
   var total = 0.0
   for node, mass in masses { total += mass * a[node] * b[node] }
   total

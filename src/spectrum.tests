@@ -123,6 +123,13 @@ test "of two patterns at one pitch, the first faces the driving spot" {
   expect patterns[1].at_drive.abs() > 0.5 and patterns[2].at_drive.abs() < 1e-9
 }
 
+test "a round drum has the same pitches when it's driven in the middle" {
+  [centered, beside] = ["0 0", "60 0"].map(
+    at => solve("circle 400; weight 0 0 19.5 214; drive {at}", 15, 1000).patterns
+  )[..] else panic("there are two drives")
+  expect centered.map(pattern => pattern.hertz) == beside.map(pattern => pattern.hertz)
+}
+
 test "the check refuses patterns that are out of order, repeated, or repeated upside down" {
   found = solve("ellipse 300 200; drive 0 0", 2, 100)
   (low, high) = (found.patterns[0], found.patterns[1])

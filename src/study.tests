@@ -100,10 +100,8 @@ test "a pattern with still diameters keeps its own shape, even at the pitch of o
 }
 
 test "a bare round drum that's driven in the middle moves only in rings" {
-  (listed, points, rings) = each((12, 1000, 2), (46, 10_000, 4))
-  study = Study(drum_of("circle 356; drive 0 0"), listed, points, [])
-  expect study.entries.filter(entry => entry.is_driven).map(entry => entry.number)
-    == [1, 6, 15, 30][..rings]
+  study = Study(drum_of("circle 356; drive 0 0"), 12, 1000, [])
+  expect study.entries.filter(entry => entry.is_driven).map(entry => entry.number) == [1, 6]
 }
 
 // Judges a round drum that's driven in the middle by theory, which uses no grid.

@@ -25,6 +25,10 @@ expect_text out ' 1  1.000  231.0        1  moves'
 expect_text out ' 2  1.593  368.0        2  still'
 expect_text out ' 6  2.295  530.0        2  moves'
 
+# Only its rings move, even among patterns as high as these.
+expect_exit 0 "$PROGRAM" round.drum -n 46
+[ "$(awk '$5 == "moves" { printf "%s ", $1 }' out)" = '1 6 15 30 ' ]
+
 expect_exit 2 "$PROGRAM" missing
 expect_text err 'no such file or folder'
 

@@ -1,0 +1,101 @@
+// If a drum is the same all the way around its center, each pattern either is made of rings alone
+// or has still lines that cross at the center. A square grid can't tell four or eight such lines
+// from none, so it mixes those patterns with rings that are near in pitch. This module parts them
+// again.
+import ./grid { Grid }
+import ./spectrum { overlap }
+
+// A ring may be spread over a few shapes, but one of them has far more of it than this.
+const min_ring_share = 0.1
+
+// Takes the solved shapes of such a drum, centered on 0 0, and returns the positions of the rings.
+// Each ring takes the place of the shape that had the most of it, and is removed from all the
+// others.
+pub fn separate(edit shapes: [List<F64>], grid: Grid, masses: [F64]) -> List<Int> {
+  for edit shape in shapes { normalize(edit shape, masses) }
+  rings = find(shapes, grid, masses)
+  for (index, ring) in rings { shapes[index] = ring }
+
+  // What's left of two mixes may overlap too, so each is made independent of all that are done.
+  positions = rings.map(((index, _)) => index)
+  var done = copy positions
+  for index in 0..shapes.size {
+    if positions.has(index) { continue }
+    for earlier in done {
+      shapes.edit_two(earlier, index, (edit unit, edit shape) => remove(unit, edit shape, masses))
+    }
+
+    normalize(edit shapes[index], masses)
+    done.push(index)
+  }
+
+  positions
+}
+
+// Returns each ring, with the position of the shape that has the most of it.
+fn find(shapes: [List<F64>], grid: Grid, masses: [F64]) -> List<(Int, List<F64>)> {
+  var rings = List<(Int, List<F64>)>(), parts = shapes.map(shape => round_part(shape, grid, masses))
+  while parts.find_max_by(part => overlap(part, part, masses)) is some(index)
+      and overlap(parts[index], parts[index], masses) > min_ring_share {
+    var ring = copy parts[index]
+    normalize(edit ring, masses)
+    for edit part in parts { remove(ring, edit part, masses) }
+
+    // Otherwise it's only a trace of a ring that lies above the solved patterns.
+    if shapes.sum(shape => overlap(ring, shape, masses).powi(2)) > 0.5 { rings.push((index, ring)) }
+  }
+
+  rings
+}
+
+// The nearest shape that depends only on the distance from the center, by least squares. It has a
+// height at each whole grid step from there, and is straight in between.
+fn round_part(shape: [F64], grid: Grid, masses: [F64]) -> List<F64> {
+  distances = grid.nodes.map(node => F64(node.at.x).hypot(F64(node.at.y)) / F64(grid.spacing))
+  last = distances.max()?.to_int() else panic("a grid has nodes")
+
+  // The last stretch goes on to the rim, since too few nodes may lie beyond it to fix a height.
+  places = distances.map(distance => {
+    step = distance.to_int_clamped(0, last - 1)
+    (step, distance - F64(step))
+  })
+
+  // Each height's equation has only itself and its neighbors in it.
+  var heights = List.filled(last + 1, 0.0), diagonal = copy heights, beside = copy heights
+  for node, (step, outer) in places {
+    inner = 1.0 - outer
+    heights[step] += masses[node] * inner * shape[node]
+    heights[step + 1] += masses[node] * outer * shape[node]
+    diagonal[step] += masses[node] * inner * inner
+    diagonal[step + 1] += masses[node] * outer * outer
+    beside[step] += masses[node] * inner * outer
+  }
+
+  solve_tridiagonal(diagonal, beside, edit heights)
+  places.map(((step, outer)) => (1.0 - outer) * heights[step] + outer * heights[step + 1])
+}
+
+// Turns the right side into the solution. `beside[i]` links i and i + 1, in both of their
+// equations.
+fn solve_tridiagonal(take diagonal: List<F64>, beside: [F64], edit values: [F64]) {
+  for i in 1..values.size {
+    factor = beside[i - 1] / diagonal[i - 1]
+    diagonal[i] -= factor * beside[i - 1]
+    values[i] -= factor * values[i - 1]
+  }
+
+  for i in reverse 0..values.size {
+    values[i] /= diagonal[i]
+    if i > 0 { values[i - 1] -= beside[i - 1] * values[i] }
+  }
+}
+
+fn normalize(edit shape: [F64], masses: [F64]) {
+  length = overlap(shape, shape, masses).sqrt()
+  for edit motion in shape { motion /= length }
+}
+
+fn remove(unit: [F64], edit shape: [F64], masses: [F64]) {
+  amount = overlap(unit, shape, masses)
+  for node, edit motion in shape { motion -= amount * unit[node] }
+}
