@@ -242,3 +242,12 @@ test "a round drum whose drive or paste is off center moves in other patterns to
       """
   })
 }
+
+test "the saved picture has the table's warning" with scenarios {
+  with_tool(() => {
+    write_file("magnet", "circle 356\nweight 0 0 5 5\ndrive 90 0\n")
+    warning = "Patterns from 1 up may be wrong, since their waves are too short for this grid. Raise --grid."
+    expect run_command("magnet -n 2 --grid 1000 --grains 5 -o sand.svg").stdout.contains(warning)
+    expect read_file("sand.svg") is some(svg) and svg.contains(warning)
+  })
+}
