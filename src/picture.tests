@@ -181,3 +181,36 @@ test "a drum of any size, anywhere, is drawn with numbers that a browser can pai
     expect numbers.all(number => number.abs() < 8e6)
   }
 }
+
+// The top and bottom of a line of text, with room for the largest letters that it may have.
+fn rows_of(text: viewer.Tag) -> (F64, F64) {
+  size = if text.get("class") == "title" { 28.0 } else { 17.0 }
+  (text.number("y") - size, text.number("y") + size / 4.0)
+}
+
+// The drums go from bare, with no warning, to so heavy that it starts at the first pattern.
+test "the picture warns just when the table does, in its words, and clear of all else" {
+  outline = each("circle 400", "rectangle 700 150", "rectangle 150 700")
+  weight = each("", "; weight 0 0 0.1 60", "; weight 0 0 9 60", "; weight 0 0 5 5")
+  study = Study(drum_of("{outline}; drive 30 20{weight}"), each(1, 4), 500, [])
+  (page, tables) = (svg(study, study.pour(1, 1), "drum"), report.text(study))
+  texts = viewer.tags(page).filter(tag => tag.name == "text")
+  warnings = texts.filter(text => text.text.contains("may be wrong"))
+  expect warnings.map(text => text.text[..])
+    == tables.lines().filter(line => line.contains("may be wrong"))
+
+  for warning in warnings {
+    (top, bottom) = rows_of(warning)
+    for other in texts.filter(text => text != warning) {
+      expect rows_of(other).1 < top or bottom < rows_of(other).0
+    }
+
+    // The hoop reaches 4 pixels beyond the rim.
+    for figure in viewer.figures(page) {
+      expect bottom < figure.on_page(study.drum.outline.high).1 - 4.0
+    }
+
+    // On average, a letter is less than 11 pixels wide.
+    expect 0.0 < warning.number("x") < F64(page_width - 11 * warning.text.size)
+  }
+}
