@@ -22,6 +22,7 @@
 4. Every grain of sand that I pour appears inside the outline.
 5. The pitches are those of my drum, with none skipped, and the sand lies where its skin is still.
 6. A run never writes over my drum file.
+7. The picture warns me exactly when the table does.
 
 ## Other rules
 - Of patterns with exactly one pitch, the first is turned to have all the motion at the driving

@@ -58,8 +58,8 @@ The skin is an ideal one, evenly stretched, with no stiffness and no air around 
 sounds lower, most of all in its first few patterns. On the usual grid, a round drum's first dozen
 pitches are within 0.1% of theory. Sharp inward corners and tiny weights are less exact, so see how
 much a finer `--grid` changes them. Waves are shortest under a small, heavy weight, and a line under
-the table warns you from which pattern they're too short for the grid. From there up, pitches may be
-far out, in the wrong order or missing.
+the table warns you from which pattern they're too short for the grid. The picture has the same line,
+on a red band above the sand. From there up, pitches may be far out, in the wrong order or missing.
 
 If a `circle` has its drive and all of its weights at 0 0, just the patterns of rings move, at any
 `--grid` and `-n`, below any that's warned of. On every other drum, the grid's error can still lift a
@@ -110,7 +110,8 @@ tested. So is that the outline is the one that your file describes.
   with paste of many sizes, on many grids.
 - The counts of regions, the blends, that sand gathers on its own pitch's still lines, and that each
   seed pours it another way.
-- The picture: that it's upright and to scale, with the right captions, shapes and dimming. Where
-  Chromium is installed, a script also checks that every grain shows in it, at its own place.
+- The picture: that it's upright and to scale, with the right captions, shapes and dimming, and
+  that it warns just when the table does. Where Chromium is installed, a script also checks that
+  every grain shows in it, at its own place.
 - The sound: each pattern's pitch, how loud it is, and how it fades.
 - That a link doesn't hide the drum file from its check, and that a run never leaves half a picture.

@@ -5,7 +5,7 @@ import ./drum { Drum }
 import ./grid { Grid }
 import ./outline { Outline, Point, micrometers_per_mm }
 import ./regions { Motion, motion_of }
-import ./report { format_hertz, strongest }
+import ./report { format_hertz, strongest, warning }
 import ./study { Entry, Plate, Study }
 
 const page_width = 1280
@@ -19,7 +19,8 @@ const style: Html = embed "picture_style.svg"
 data Frame { x: Int, y: Int, width: Int, height: Int }
 
 pub fn svg(study: Study, plates: [Plate], title: Str) -> Text {
-  (sand, middle) = plate_section(study, plates, 120)
+  (banner, top) = warning_section(study, 120)
+  (sand, middle) = plate_section(study, plates, top)
   (patterns, bottom) = pattern_section(study, middle + 84)
   height = bottom + margin - gap
   page: Html = """
@@ -31,7 +32,7 @@ pub fn svg(study: Study, plates: [Plate], title: Str) -> Text {
     </defs>
     <rect width="100%" height="100%" fill="#14161b"/>
     {header(study.drum, title)}
-    {sand}
+    {banner}{sand}
     <text class="title" x="{margin}" y="{middle + 34}">Natural patterns</text>
     <text x="{margin}" y="{middle + 60}">From the lowest pitch upward. Orange rises as blue falls. A dim pattern is still at the driving spot, so it's left out of the sand.</text>
     {patterns}
@@ -59,6 +60,18 @@ fn header(drum: Drum, title: Str) -> Html {
     <text class="title" x="{margin}" y="60">{title}</text>
     <text x="{margin}" y="86">{size}, with a skin of {drum.density} g/m² at {drum.tension} N/m. The red ring is the driving spot{weights}.</text>
     """
+}
+
+// A bright band with the table's warning, if it has one. Returns it, and where the sand can start.
+fn warning_section(study: Study, top: Int) -> (Html, Int) {
+  sentence = warning(study.entries) else return ("", top)
+  height = 44
+  banner: Html = """
+    <rect x="{margin}" y="{top}" width="{page_width - 2 * margin}" height="{height}" rx="6" fill="#a3281a"/>
+    <text class="label" x="{margin + 16}" y="{top + 28}">{sentence}</text>
+
+    """
+  (banner, top + height + gap)
 }
 
 // Lays out rows of frames from `top` down, with room for a caption under each. Returns them, and

@@ -4,7 +4,8 @@ import ./blend { Share }
 import ./study { Entry, Study }
 
 pub fn text(study: Study) -> Text {
-  "{pattern_table(study.entries)}{warning(study.entries)}\n{blend_table(study)}"
+  warning_line = if warning(study.entries) is some(sentence) { "{sentence}\n" } else { "" }
+  "{pattern_table(study.entries)}{warning_line}\n{blend_table(study)}"
 }
 
 // Drums of everyday sizes get one decimal place, and huge ones enough to tell their pitches apart.
@@ -29,9 +30,10 @@ fn pattern_table(entries: [Entry]) -> Text {
   unicode.format_table(rows, [:right, :right, :right, :right])
 }
 
-fn warning(entries: [Entry]) -> Text {
-  first = entries.first_where(entry => entry.is_rough) else return ""
-  "Patterns from {first.number} up may be wrong, since their waves are too short for this grid. Raise --grid.\n"
+// The picture shows this too.
+pub fn warning(entries: [Entry]) -> Text? {
+  first = try entries.first_where(entry => entry.is_rough)
+  "Patterns from {first.number} up may be wrong, since their waves are too short for this grid. Raise --grid."
 }
 
 fn blend_table(study: Study) -> Text {

@@ -30,7 +30,7 @@ test "whatever the weight, a pitch that's listed with no warning is within 3% of
   if grams / width.powi(2) < 0.0005 { expect first_rough == 7 }
 }
 
-fn warning_for(lines: Str) -> Text { warning(Study(drum_of(lines), 4, 400, []).entries) }
+fn warning_for(lines: Str) -> Text { warning(Study(drum_of(lines), 4, 400, []).entries) else "" }
 
 test "weights that are piled up count together, and those that are apart don't" {
   drum = "circle 400; drive 90 0; weight 0 0 8 100"
