@@ -251,3 +251,29 @@ test "the saved picture has the table's warning" with scenarios {
     expect read_file("sand.svg") is some(svg) and svg.contains(warning)
   })
 }
+
+test "a picture that's named as another format is refused, and nothing is written" with scenarios {
+  with_tool(() => {
+    write_file("head.drum", "circle 356\ndrive 0 0\n")
+    result = run_command("head.drum {each("-o sand.ppm", "-o Sand.PNG --sound tap.wav")}")
+    expect result.exit_code == 2 and result.stdout == "" and result.stderr.contains("SVG")
+    expect ["sand.ppm", "Sand.PNG", "tap.wav"].all(name => read_file_bytes(name) is none)
+  })
+}
+
+test "only the end of a picture's name counts" with scenarios {
+  with_tool(() => {
+    write_file("head.drum", "circle 356\ndrive 0 0\n")
+    expect run_command("head.drum -n 3 -o sand.png.svg").stdout == """
+      pattern  ratio     Hz  regions  at the drive
+            1  1.000  231.0        1  moves
+            2  1.593  368.0        2  still
+            3  1.593  368.0        2  still         same pitch as 2
+
+      driven at Hz  ratio  strongest patterns
+             231.0  1.000  1 (100%)
+
+      """
+    expect read_file("sand.png.svg") is some(svg) and svg.starts_with("<svg ")
+  })
+}
