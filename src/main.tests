@@ -277,3 +277,25 @@ test "only the end of a picture's name counts" with scenarios {
     expect read_file("sand.png.svg") is some(svg) and svg.starts_with("<svg ")
   })
 }
+
+test "in any case of letters, a name either is refused or gets SVG, as its ending says"
+    with scenarios {
+  with_tool(() => {
+    (lower, capitals) = (each("ppm", "png", "jpg", "jpeg", "pdf"), each(0, 1, 3))
+    format = "{lower[..capitals].upper_ascii()}{lower[capitals..]}"
+    for name in ["sand.{format}", "sand.svg.{format}", ".{format}"] {
+      write_file(name, "old")
+      result = run_command("{quick} --sound tap.wav --out {name}")
+      expect result.exit_code == 2 and result.stdout == "" and result.stderr.contains("are SVG")
+      expect read_file(name) == "old" and read_file_bytes("tap.wav") is none
+    }
+
+    for name in [format, "sand_{format}", "sand.{format}s", "sand.{format}.gif"] {
+      expect run_command("{quick} -o {name}").exit_code == 0
+      expect read_file(name) is some(svg) and svg.starts_with("<svg ")
+    }
+
+    // The rule is for the picture alone.
+    expect run_command("{quick} --sound tap.{format}").exit_code == 0
+  })
+}
