@@ -27,7 +27,7 @@ Every run prints the natural patterns, and then what's blended at each pitch:
 
 | Option | What it does |
 |-|-|
-| `-o FILE` | Saves an SVG of the sand at each pitch, with a drawing of each pattern below. |
+| `-o FILE` | Saves an SVG of the sand at each pitch, with a drawing of each pattern below. A name that ends in `.ppm`, `.png`, `.jpg`, `.jpeg` or `.pdf`, in either case, is a wrong option, and nothing is written. |
 | `--sound FILE` | Saves a WAV of a tap on the driving spot. |
 | `-p PITCH` | Drives the skin at `440` Hz, or at `1.59x` its lowest pitch. Repeat it for more. Without it, you get each listed pitch that the drive can sound. |
 | `-n N` | Lists N patterns (12). Raise it to ask for a pitch above them. |
@@ -114,4 +114,5 @@ tested. So is that the outline is the one that your file describes.
   that it warns just when the table does. Where Chromium is installed, a script also checks that
   every grain shows in it, at its own place.
 - The sound: each pattern's pitch, how loud it is, and how it fades.
+- That a picture's name is refused just if it ends as a PPM's, PNG's, JPEG's or PDF's does.
 - That a link doesn't hide the drum file from its check, and that a run never leaves half a picture.

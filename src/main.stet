@@ -12,6 +12,12 @@ import ./study { PitchTooHigh, Study }
 
 type Count = u32 where it >= 1, "has to be at least 1"
 
+const other_formats: List<Text> = [".ppm", ".png", ".jpg", ".jpeg", ".pdf"]
+
+fn names_another_format(file: cli.File?) -> Bool {
+  file is some(named) and other_formats.any(ending => named.text().lower_ascii().ends_with(ending))
+}
+
 // Finds the vibration patterns of a drumhead, and where sand would gather on it.
 data Options {
   drum: cli.File,
@@ -22,7 +28,7 @@ data Options {
   grid: Count = 10_000,  // about how many grid points to lay over the skin
   grains: u32 = 9000,    // how many grains of sand to pour for each pitch
   seed: Int = 1,         // another seed pours the sand another way
-}
+} where not names_another_format(out), "pictures are SVG, so end the name after --out with .svg"
 
 Options is cli.Cli {
   drum as "DRUM",
