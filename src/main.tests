@@ -299,3 +299,27 @@ test "in any case of letters, a name either is refused or gets SVG, as its endin
     expect run_command("{quick} --sound tap.{format}").exit_code == 0
   })
 }
+
+test "the warning goes by the heavier of two weights, in the table and the picture" with scenarios {
+  with_tool(() => {
+    write_file("head.drum", "circle 356\nweight 80 30 1 60\nweight -60 0 10\ndrive 30 -90\n")
+    warning = "Patterns from 7 up may be wrong, since their waves are too short for this grid. Raise --grid."
+    expect run_command("head.drum -n 8 -p 1x -o sand.svg").stdout == """
+      pattern  ratio     Hz  regions  at the drive
+            1  1.000  121.6        1  moves
+            2  2.122  258.1        2  moves
+            3  2.832  344.5        2  moves
+            4  2.969  361.1        2  moves
+            5  3.128  380.5        3  moves
+            6  3.286  399.7        3  moves
+            7  3.983  484.4        4  moves
+            8  4.141  503.7        4  moves
+      {warning}
+
+      driven at Hz  ratio  strongest patterns
+             121.6  1.000  1 (100%)
+
+      """
+    expect read_file("sand.svg") is some(svg) and svg.contains(">{warning}<")
+  })
+}

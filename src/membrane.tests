@@ -43,3 +43,17 @@ test "no eigenvalue is too high for the solver, however near a node is to the ri
   upside_down = rows.map(row => Row { ..row, diagonal: 8.001 - row.diagonal })
   expect 8.001 - solver.lowest(upside_down, 1)[0].value <= 8.0 + 1e-9
 }
+
+test "weights that lie apart resolve just the pitches that the worst of them does alone" (
+  weights: [(u8, u8); 3],
+) {
+  bare = "rectangle 900 300\ndrive 0 0\n"
+  grid = Grid(parse(bare).outline, 100)
+  lines = List.filled_by(3, i => {
+    (grams, width) = weights[i]
+    "weight {300 * (i - 1)} 0 {Int(grams) + 1} {Int(width) + 1}\n"
+  })
+
+  alone = lines.map(line => highest_resolved_hertz(parse("{bare}{line}"), grid))
+  expect highest_resolved_hertz(parse("{bare}{lines.join("")}"), grid) == alone.min()
+}
