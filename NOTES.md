@@ -1,24 +1,19 @@
 # Notes
 
 ## Open questions
-- **Do two patterns at one pitch count as one listed twice?** A round or square drum has pairs of
-  independent patterns that share a pitch, such as a left-right and a front-back seesaw. Both are
-  listed, since any weight pulls them apart. "Twice" is taken to mean the same motion.
-- **How still is "motionless"?** A grid never gives an exact zero, so it's taken to mean less than
-  1% of the pattern's greatest motion, on the grid. A high pattern that's still in theory can be over
-  that, and is then blended in. A higher limit would drop patterns that really move, and a finer
-  usual grid would slow every run.
-- **Should a drum be refused if a weight is too small and heavy for the grid?** It gets a warning,
-  since the patterns below the warning are good. Rule 5 can't be relied on from there up. Refusing
-  would turn away 10 g of putty on a 14-inch head, with the usual options.
-- **Should the sand at a pitch depend on how many patterns are listed?** Only the lowest are
-  blended, as the spec says, so between natural pitches it does. Solving for the driven skin directly
-  would end that, but would let in the patterns that are nearly motionless at the drive.
+- **Should the warning count a spot where two weights overlap, if it has neither's center?** The
+  heaviest spot is looked for only at the weights' centers. On `circle 356`, two weights of 6 g warn
+  from pattern 7 if they're 12 mm apart, and from 11 if they're 13 mm apart, though they still
+  overlap. Patterns 7 to 10 are then within 1% of a grid with ten times the points. Counting the
+  overlap would change those drums' answers, which are to stay as they are.
+- **Is `ellipse 356 356` a `circle`?** It's taken not to be, so the rule that just rings move doesn't
+  cover it.
 
 ## Rules that must always hold
 1. Patterns are listed from the lowest pitch upward.
-2. No pattern is listed twice.
-3. A pattern that is motionless at the driving spot is left out of the blend.
+2. No pattern is listed twice. Independent patterns at one pitch are different, and both are listed.
+3. A pattern that is motionless at the driving spot is left out of the blend, and one that really
+   moves there is never dropped. Motionless means under 1% of the pattern's greatest motion.
 4. Every grain of sand that I pour appears inside the outline.
 5. The pitches are those of my drum, with none skipped, and the sand lies where its skin is still.
 6. A run never writes over my drum file.
@@ -33,7 +28,8 @@
 - A region is moving if it isn't motionless, by the same 1%. Two that are joined only by a bridge
   with under a tenth of the weaker one's motion count as two, as the sand shows them.
 - Half as many patterns again as are listed, and four more, are solved for and blended, with up to
-  five others at the same pitch as the last. So a blend may name one that isn't listed.
+  five others at the same pitch as the last. So a blend may name one that isn't listed, and the sand
+  may shift with `-n`.
 - Every pitch is drawn as if the drive were turned up to the same widest swing. If the drive moves
   no pattern, the sand stays as it was poured.
 - The skin's loss factor is 0.004, for both the blend and the sound. The sound lasts 3 seconds, and
@@ -51,6 +47,8 @@
   densities and tensions are from 0.001 to 1,000,000. Both ranges are there for the arithmetic.
 - A drum is refused if the grid can't resolve it: a mean width under two grid steps, fewer than 25
   points for each pattern solved, or weights so heavy that rounding would spoil the lowest pitch.
-- A listed pattern gets a warning under the table if its waves are less than about eight grid steps
-  long, on bare skin or at the center of a weight. The run still succeeds.
+- A listed pattern gets a warning if its waves are less than about eight grid steps long where the
+  skin is heaviest: at the center of a weight, or on bare skin if there's none. So a weight that's too
+  small and heavy for the grid isn't refused. Rule 5, and the rule that just rings move, can't be
+  relied on from that pattern up.
 - The picture is saved before the sound, and stays if the sound is then refused.

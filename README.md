@@ -105,7 +105,7 @@ tested. So is that the outline is the one that your file describes.
 - That no pattern is skipped: against a count that doesn't use the solver, on small grids. That
   count shares the grid, so it can't see a pattern that the grid is too coarse for.
 - That a pitch with no warning is within 3% of theory: on a round drum, with weights of many sizes
-  in its middle.
+  in its middle. Of several weights, the warning goes by the one that's heaviest for its size.
 - That just the rings of a centered `circle` move, and that none of them is dropped: against theory,
   with paste of many sizes, on many grids.
 - The counts of regions, the blends, that sand gathers on its own pitch's still lines, and that each
