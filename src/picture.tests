@@ -199,8 +199,12 @@ test "the picture warns just when the table does, in its words, and clear of all
   expect warnings.map(text => text.text[..])
     == tables.lines().filter(line => line.contains("may be wrong"))
 
-  for warning in warnings {
-    (top, bottom) = rows_of(warning)
+  // The first rectangle is the page, and each other is a warning's red band.
+  bands = viewer.tags(page).filter(tag => tag.name == "rect")[1..]
+  expect bands.size == warnings.size and bands.all(band => band.get("fill") == "#a3281a")
+  for i, warning in warnings {
+    (top, bottom) = (bands[i].number("y"), bands[i].number("y") + bands[i].number("height"))
+    expect top < rows_of(warning).0 and rows_of(warning).1 < bottom
     for other in texts.filter(text => text != warning) {
       expect rows_of(other).1 < top or bottom < rows_of(other).0
     }
