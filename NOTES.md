@@ -1,13 +1,10 @@
 # Notes
 
 ## Open questions
-- **Should the warning count a spot where two weights overlap, if it has neither's center?** The
-  heaviest spot is looked for only at the weights' centers. On `circle 356`, two weights of 6 g warn
-  from pattern 7 if they're 12 mm apart, and from 11 if they're 13 mm apart, though they still
-  overlap. Patterns 7 to 10 are then within 1% of a grid with ten times the points. Counting the
-  overlap would change those drums' answers, which are to stay as they are.
-- **Is `ellipse 356 356` a `circle`?** It's taken not to be, so the rule that just rings move doesn't
-  cover it.
+- **Is "a fourth weight" the fourth with a range, or the fourth in the file?** It's taken to be the
+  fourth with a range, so any number of fixed weights may come before three that are tuned.
+- **Is ten times the skin's mass a limit for each range, or for all the paste?** It's taken to be for
+  each range, and goes by the range's heaviest choice.
 
 ## Rules that must always hold
 1. Patterns are listed from the lowest pitch upward.
@@ -18,13 +15,18 @@
 5. The pitches are those of my drum, with none skipped, and the sand lies where its skin is still.
 6. A run never writes over my drum file.
 7. The picture warns me exactly when the table does.
+8. If I copy the chosen lines into my drum file and run it again, I get the very same misses, tables,
+   sand and sound.
+9. Every chosen amount is within its range, and nothing else about my drum is changed.
+10. An aim reads `met` only if the drum that's shown meets it, with no warning on that pattern.
 
 ## Other rules
 - Of patterns with exactly one pitch, the first is turned to have all the motion at the driving
   spot. Pitches within 0.1% are marked as the same, and get one picture between them by default.
 - A `circle` with its drive and every weight at 0 0, to the micrometer, moves only in its patterns of
   rings. Where the grid mixes rings with another pattern, the rings are listed at the pitch of the mix
-  that had the most of them. So its pitches are the same wherever it's driven.
+  that had the most of them. So its pitches are the same wherever it's driven. An `ellipse` whose width
+  and height are the same number is a `circle`.
 - A region is moving if it isn't motionless, by the same 1%. Two that are joined only by a bridge
   with under a tenth of the weaker one's motion count as two, as the sand shows them.
 - Half as many patterns again as are listed, and four more, are solved for and blended, with up to
@@ -52,3 +54,11 @@
   small and heavy for the grid isn't refused. Rule 5, and the rule that just rings move, can't be
   relied on from that pattern up.
 - The picture is saved before the sound, and stays if the sound is then refused.
+- A note's octave goes with its letter, so `Cb4` is `B3`, and `B#3` is `C4`.
+- The choice has the least sum of squared misses, before they're rounded. Two choices tie if the
+  square roots of their sums are within a billionth of a cent, and then the one with less paste in all
+  is taken. A warning plays no part in the choice.
+- A range with one choice in it still counts as a range. One with three dots, as in `0...5`, is
+  refused, since it could be read in two ways.
+- A mistake in the drum file is reported before a mistake in how the aims fit it. A pitch after `-p`
+  that's too high is only found once the drum is tuned.
