@@ -60,11 +60,14 @@ pitches are within 0.1% of theory. Sharp inward corners and tiny weights are les
 much a finer `--grid` changes them. Waves are shortest under a small, heavy weight, and a line under
 the table warns you from which pattern they're too short for the grid. The picture has the same line,
 on a red band above the sand. From there up, pitches may be far out, in the wrong order or missing.
+The warning looks for the heaviest spot only at the weights' centers, so it doesn't count an overlap
+of two weights that holds neither center.
 
 If a `circle` has its drive and all of its weights at 0 0, just the patterns of rings move, at any
 `--grid` and `-n`, below any that's warned of. On every other drum, the grid's error can still lift a
 pattern that is motionless in theory over the 1% that counts as moving. That includes a round outline
-that's traced, or written as an `ellipse`. A finer `--grid` lessens the error.
+that's traced, but an `ellipse` of equal width and height counts as a `circle`. A finer `--grid`
+lessens the error.
 
 Between natural pitches, the lines of sand shift with `-n`, most of all near the driving spot, since
 more patterns are then blended.

@@ -93,8 +93,10 @@ fn Draft.add(edit self, line: Int, words: [Str]) {
       set_once(edit @shape, shapes.ellipse(reach(width, width)), "outline")
       @is_circle = true
     }
-    (:ellipse, [width, height]) =>
+    (:ellipse, [width, height]) => {
       set_once(edit @shape, shapes.ellipse(reach(width, height)), "outline")
+      @is_circle = width == height
+    }
     (:rectangle, [width, height]) =>
       set_once(edit @shape, shapes.rectangle(reach(width, height)), "outline")
     (:corner | :curve, [x, y]) =>

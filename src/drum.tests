@@ -68,6 +68,8 @@ test "a drum is concentric if it's a circle with its drive and all of its weight
     ("circle 90; drive 0 -0.001", false),
     ("circle 90; drive 0 0; weight 0 0 1; weight 0 0.001 1", false),
     ("circle 90; drive 9 0; weight 9 0 1", false),
+    ("ellipse 90 90.0; drive 0 0", true),
+    ("ellipse 90 90; drive 0 0.001", false),
     ("ellipse 90 89; drive 0 0", false),
     ("rectangle 90 90; drive 0 0", false),
   )

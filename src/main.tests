@@ -179,7 +179,8 @@ test "a drum file with an outline of its own, weights and a skin goes all the wa
 test "a round drum with paste in its middle, driven there, has plates for its rings alone"
     with scenarios {
   with_tool(() => {
-    write_file("head.drum", "circle 254\nweight 0 0 6.7 138\ndrive 0 0\n")
+    outline = each("circle 254", "ellipse 254 254")
+    write_file("head.drum", "{outline}\nweight 0 0 6.7 138\ndrive 0 0\n")
     expect run_command("head.drum -o sand.svg").stdout == """
       pattern  ratio     Hz  regions  at the drive
             1  1.000  214.5        1  moves
