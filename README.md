@@ -29,11 +29,14 @@ Every run prints the natural patterns, and then what's blended at each pitch:
 |-|-|
 | `-o FILE` | Saves an SVG of the sand at each pitch, with a drawing of each pattern below. A name that ends in `.ppm`, `.png`, `.jpg`, `.jpeg` or `.pdf`, in either case, is a wrong option, and nothing is written. |
 | `--sound FILE` | Saves a WAV of a tap on the driving spot. |
-| `-p PITCH` | Drives the skin at `440` Hz, or at `1.59x` its lowest pitch. Repeat it for more. Without it, you get each listed pitch that the drive can sound. |
+| `-p PITCH` | Drives the skin at `440` Hz, at a note such as `F#3`, or at `1.59x` its lowest pitch. Repeat it for more. Without it, you get each listed pitch that the drive can sound. |
 | `-n N` | Lists N patterns (12). Raise it to ask for a pitch above them. |
 | `--grid POINTS` | Lays about this many points over the skin (10,000). More is slower and more exact. |
 | `--grains N` | Pours N grains for each pitch (9,000). |
 | `--seed N` | Pours them another way. The same seed gives the same picture. |
+
+A note is a capital A to G, perhaps `#` or `b`, and an octave from 0 to 9. Tuning is equal, A4 is
+440 Hz, and C4 is middle C.
 
 It exits with 1 for a drum or a request that it refuses, 2 for a wrong option or a file that it can't
 read, and 3 for output that it can't write.

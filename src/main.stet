@@ -23,7 +23,7 @@ data Options {
   drum: cli.File,
   out: cli.File?,        // where to save the picture, as SVG
   sound: cli.File?,      // where to save a tap on the driving spot, as WAV
-  pitches: List<Pitch>,  // a pitch to drive it at: 440 (Hz), or 1.59x the lowest
+  pitches: List<Pitch>,  // a pitch to drive it at: 440 (Hz), A4, or 1.59x the lowest
   patterns: Count = 12,  // how many patterns to list
   grid: Count = 10_000,  // about how many grid points to lay over the skin
   grains: u32 = 9000,    // how many grains of sand to pour for each pitch

@@ -64,7 +64,9 @@ test "it says what's wrong with a drum or a request" with scenarios {
     expect run_command("round -n 4 --grid 1000 -p 2.130x").exit_code == 0
     expect run_command("round -n 4 --grid 1000 -p 500")
       == failure(1, "500Hz is above the listed patterns, which end at 491.8 Hz: raise --patterns")
-    expect run_command("round -p A4").stderr.contains("such as 440 or 1.59x")
+    expect run_command("round -n 4 --grid 1000 -p C#5")
+      == failure(1, "C#5 is above the listed patterns, which end at 491.8 Hz: raise --patterns")
+    expect run_command("round -p H4").stderr.contains("such as 440 or 1.59x")
     expect run_command("x") == failure(2, "\"x\": no such file or folder")
     expect run_command("round -n 0").exit_code == 2
     expect run_command("--help").stdout.contains("usage")
