@@ -1,5 +1,6 @@
 // Shapes and drums that several modules' tests share.
 import math { pi, tau }
+import ./aim { Aim }
 import ./drum { Drum, parse }
 import ./outline { Outline, Point }
 import ./spectrum { Spectrum }
@@ -41,6 +42,10 @@ pub fn winds_around(outline: Outline, point: Point) -> Bool {
 
 // Reads a drum file that has semicolons between its lines.
 pub fn drum_of(lines: Str) -> Drum { parse(lines.replace("; ", "\n")) }
+
+pub fn aims_of(words: Str) -> List<Aim> {
+  words.words().map(word => Aim.read(word) else panic("it's an aim"))
+}
 
 pub fn solve(lines: Str, count: Int, points: Int) -> Spectrum {
   Spectrum.solve(drum_of(lines), count, points)

@@ -2,6 +2,7 @@
 import cli
 import io
 import system
+import ./aim { Aim }
 import ./drum { Drum, Mistake }
 import ./picture
 import ./pitch { Pitch }
@@ -18,12 +19,20 @@ fn names_another_format(file: cli.File?) -> Bool {
   file is some(named) and other_formats.any(ending => named.text().lower_ascii().ends_with(ending))
 }
 
+fn repeats_a_pattern(aims: [Aim]) -> Bool { Set.of(aims.map(aim => aim.number)).size < aims.size }
+
+type Aims = List<Aim>
+  where not repeats_a_pattern(it), "is given twice for one pattern",
+    not it.any(aim => aim.number == 1 and aim.is_ratio()),
+    "can't be a ratio for pattern 1, which is always 1x"
+
 // Finds the vibration patterns of a drumhead, and where sand would gather on it.
 data Options {
   drum: cli.File,
   out: cli.File?,        // where to save the picture, as SVG
   sound: cli.File?,      // where to save a tap on the driving spot, as WAV
   pitches: List<Pitch>,  // a pitch to drive it at: 440 (Hz), A4, or 1.59x the lowest
+  aims: Aims,            // a pitch that pattern N should have: 1=D4, 1=294 or 2=1.5x
   patterns: Count = 12,  // how many patterns to list
   grid: Count = 10_000,  // about how many grid points to lay over the skin
   grains: u32 = 9000,    // how many grains of sand to pour for each pitch
@@ -35,6 +44,7 @@ Options is cli.Cli {
   out as "-o --out FILE",
   sound as "--sound FILE",
   pitches as "-p --pitch PITCH",
+  aims as "--aim N=PITCH",
   patterns as "-n --patterns N",
   grid as "--grid POINTS"
 }
@@ -68,6 +78,15 @@ fn advice(error: SolveError) -> Text {
   }
 }
 
+// Says what to change, if the aims don't suit the run.
+fn objection(aims: [Aim], listed: Int) -> Text? {
+  if aims.map(aim => aim.number).max() is some(highest) and highest > listed {
+    return "an aim is at pattern {highest}, but the listed patterns end at {listed}: raise --patterns"
+  }
+
+  none
+}
+
 fn is_same_file(first: Path, second: Path) -> Bool {
   io.is_same_file(first, second) catch e { fail Failure.write_failed("{e}") }
 }
@@ -81,12 +100,13 @@ fn save(path: Path, contents: [u8], drum_file: Path) {
 }
 
 fn run(options: Options) {
-  // What's studied is the drum that was read, with the patterns, grid and pitches that were asked
-  // for.
-  claim before Study.new(studied, listed, points, pitches) {
+  // What's studied is the drum that was read, with the patterns, grid, pitches and aims that were
+  // asked for.
+  claim before Study.new(studied, listed, points, pitches, aims) {
     listed == options.patterns
       and points == options.grid
       and identical(pitches, options.pitches[..])
+      and identical(aims, options.aims[..])
       and every read_drum(_) returned given { identical(studied, given) }
   }
 
@@ -95,7 +115,8 @@ fn run(options: Options) {
   claim before Study.pour(_, _, seed) { seed == options.seed }
 
   described = read_drum(options.drum)
-  study = Study(described, options.patterns, options.grid, options.pitches) catch e {
+  if objection(options.aims, options.patterns) is some(message) { fail Failure.refused(message) }
+  study = Study(described, options.patterns, options.grid, options.pitches, options.aims) catch e {
     fail Failure.refused(match e {
       SolveError(error) => advice(error)
       PitchTooHigh(error) => "{error.pitch} is above the listed patterns, which end at {report.format_hertz(error.highest_hertz)} Hz: raise --patterns"

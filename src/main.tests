@@ -326,3 +326,76 @@ test "the warning goes by the heavier of two weights, in the table and the pictu
     expect read_file("sand.svg") is some(svg) and svg.contains(">{warning}<")
   })
 }
+
+test "aims with no ranges just report the misses" with scenarios {
+  with_tool(() => {
+    write_file("head.drum", "ellipse 254 254\nweight 0 0 6.7 138\ndrive 0 0\n")
+    expect run_command("head.drum --aim 1=210 --aim 2=2x") == CommandResult {
+      exit_code: 0,
+      stdout: """
+        pattern 1 at 210: +37 cents, missed
+        pattern 2 at 2x: -252 cents, missed
+
+        {run_command("head.drum").stdout}
+        """,
+    }
+  })
+}
+
+// The pitches are 230.9, 367.6, 367.6 and 491.8 Hz.
+test "aims are shown as they were typed, in that order" with scenarios {
+  with_tool(() => {
+    result = run_command("round -n 4 --grid 1000 --aim 4=B4 --aim 1=230.90hz --aim 2=1.590X")
+    expect result.stdout.starts_with("""
+      pattern 4 at B4: -7 cents, missed
+      pattern 1 at 230.90hz: +0 cents, met
+      pattern 2 at 1.590X: +2 cents, met
+
+      pattern  ratio
+      """)
+  })
+}
+
+test "an aim is unsure just if its own pattern is warned of, however near it is" with scenarios {
+  with_tool(() => {
+    write_file("head.drum", "circle 356\nweight 80 30 1 60\nweight -60 0 10\ndrive 30 -90\n")
+    result = run_command("head.drum -n 8 -p 1x --aim 6=399.7 --aim 7=484.4 --aim 8=100")
+    expect result.exit_code == 0 and result.stdout.contains("Patterns from 7 up")
+    expect result.stdout.lines()[..3] == [
+      "pattern 6 at 399.7: +0 cents, met",
+      "pattern 7 at 484.4: +0 cents, unsure",
+      "pattern 8 at 100: +2799 cents, unsure",
+    ]
+  })
+}
+
+// Runs a command that has to fail with no table and no files, and returns its message.
+fn refusal(exit_code: Int, lines: Str, options: Str) -> Text {
+  write_file("head.drum", lines.replace("; ", "\n"))
+  result = run_command("head.drum -o sand.svg --sound tap.wav {options}")
+  expect result.exit_code == exit_code and result.stdout == ""
+  expect read_file_bytes("sand.svg") is none and read_file_bytes("tap.wav") is none
+  result.stderr
+}
+
+test "aims that make no sense are a wrong option" with scenarios {
+  with_tool(() => {
+    (aims, words) = each(
+      ("--aim A3", "such as 1=D4"),
+      ("--aim 0=A3", "such as 1=D4"),
+      ("--aim 1=H3", "such as 1=D4"),
+      ("--aim 2=F4 --aim 1=A3 --aim 02=F4", "twice for one pattern"),
+      ("--aim 1=2x", "ratio for pattern 1"),
+      ("--aim 99=A3 --aim 1=1x", "ratio for pattern 1"),
+    )
+    message = refusal(2, "circle 356; weight 0 0 0..10 120; drive 90 0", aims)
+    expect message.contains("--aim") and message.contains(words)
+  })
+}
+
+test "an aim has to be at a listed pattern" with scenarios {
+  with_tool(() => {
+    expect refusal(1, "circle 356; drive 90 0", "-n 3 --aim 4=A4 --aim 1=A3")
+      == "drumhead: an aim is at pattern 4, but the listed patterns end at 3: raise --patterns\n"
+  })
+}

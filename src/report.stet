@@ -1,11 +1,24 @@
 // The tables that the command prints.
 import unicode
+import ./aim { Outcome }
 import ./blend { Share }
 import ./study { Entry, Study }
 
 pub fn text(study: Study) -> Text {
   warning_line = if warning(study.entries) is some(sentence) { "{sentence}\n" } else { "" }
-  "{pattern_table(study.entries)}{warning_line}\n{blend_table(study)}"
+  tuning = tuning_lines(study)
+  opening = if tuning.is_empty() { "" } else { "{tuning.join("\n")}\n\n" }
+  "{opening}{pattern_table(study.entries)}{warning_line}\n{blend_table(study)}"
+}
+
+// The picture shows these too.
+pub fn tuning_lines(study: Study) -> List<Text> {
+  study.outcomes.map(outcome => outcome_line(outcome))
+}
+
+fn outcome_line(outcome: Outcome) -> Text {
+  (aim, sign) = (outcome.aim, if outcome.cents >= 0 { "+" } else { "" })
+  "pattern {aim.number} at {aim.typed}: {sign}{outcome.cents} cents, {outcome.verdict.name}"
 }
 
 // Drums of everyday sizes get one decimal place, and huge ones enough to tell their pitches apart.

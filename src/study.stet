@@ -1,5 +1,6 @@
 // All that's worked out about one drum, ready to be printed or drawn.
 import parallel
+import ./aim { Aim, Outcome }
 import ./blend { Blend }
 import ./drum { Drum }
 import ./membrane
@@ -25,6 +26,7 @@ pub type Study {
   pub readonly spectrum: Spectrum,
   pub readonly entries: List<Entry>,
   pub readonly blends: List<Blend>,
+  pub readonly outcomes: List<Outcome>,
 }
   // The table has the lowest patterns, each once, and calls just the motionless ones still.
   claim @entries.size <= @spectrum.patterns.size
@@ -38,12 +40,29 @@ pub type Study {
   }
   claim every blend in @blends { blend.has_just_the_moving(@spectrum.patterns) }
 
+  // An aim's miss is that of the drum in the table, and it's met only with no warning.
+  claim every outcome in @outcomes {
+    outcome.aim.number <= @entries.size
+      and outcome.cents == outcome.aim.rounded_miss(listed_pitches(@entries))
+      and (outcome.verdict is :unsure) == @entries[outcome.aim.number - 1].is_rough
+      and (outcome.verdict is :met)
+        == (-5 <= outcome.cents <= 5 and not @entries[outcome.aim.number - 1].is_rough)
+  }
+
+fn listed_pitches(entries: [Entry]) -> List<F64> { entries.map(listed => listed.hertz) }
+
 // The pitch is above the patterns that were listed, so its own patterns may not have been found.
 pub data PitchTooHigh { pitch: Pitch, highest_hertz: F64 }
 
 // With no `pitches`, it tries the natural ones that the drive can sound.
-pub fn Study.new(take drum: Drum, listed: Int, points: Int, pitches: [Pitch]) -> Study {
-  require listed >= 1
+pub fn Study.new(
+  take drum: Drum,
+  listed: Int,
+  points: Int,
+  pitches: [Pitch],
+  aims: [Aim] = [],
+) -> Study {
+  require listed >= 1, aims.all(aim => aim.number <= listed)
 
   claim if succeeds {
     identical(result.drum, old drum) and result.entries.size == listed
@@ -54,6 +73,12 @@ pub fn Study.new(take drum: Drum, listed: Int, points: Int, pitches: [Pitch]) ->
     result.blends.size == pitches.size and every i, pitch in pitches {
       identical(result.blends[i], Blend(result.spectrum, pitch.in_hertz(result.entries[0].hertz)))
     }
+  }
+
+  // Each aim gets its own outcome, in that order.
+  claim if succeeds {
+    result.outcomes.size == aims.size
+      and every i, aim in aims { identical(result.outcomes[i].aim, aim) }
   }
 
   // The patterns just above a pitch matter as much as those just below it, so some go unlisted.
@@ -67,7 +92,8 @@ pub fn Study.new(take drum: Drum, listed: Int, points: Int, pitches: [Pitch]) ->
   }
 
   blends = wanted.map(hertz => Blend(spectrum, hertz))
-  Study { drum, spectrum, entries, blends }
+  outcomes = aims.map(aim => aim.outcome(listed_pitches(entries), entries[aim.number - 1].is_rough))
+  Study { drum, spectrum, entries, blends, outcomes }
 }
 
 // The sand at one pitch.
