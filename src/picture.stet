@@ -5,7 +5,7 @@ import ./drum { Drum }
 import ./grid { Grid }
 import ./outline { Outline, Point, micrometers_per_mm }
 import ./regions { Motion, motion_of }
-import ./report { format_hertz, strongest, warning }
+import ./report { format_hertz, strongest, tuning_lines, warning }
 import ./study { Entry, Plate, Study }
 
 const page_width = 1280
@@ -19,7 +19,8 @@ const style: Html = embed "picture_style.svg"
 data Frame { x: Int, y: Int, width: Int, height: Int }
 
 pub fn svg(study: Study, plates: [Plate], title: Str) -> Text {
-  (banner, top) = warning_section(study, 120)
+  (tuning, below_tuning) = tuning_section(study, 120)
+  (banner, top) = warning_section(study, below_tuning)
   (sand, middle) = plate_section(study, plates, top)
   (patterns, bottom) = pattern_section(study, middle + 84)
   height = bottom + margin - gap
@@ -32,7 +33,7 @@ pub fn svg(study: Study, plates: [Plate], title: Str) -> Text {
     </defs>
     <rect width="100%" height="100%" fill="#14161b"/>
     {header(study.drum, title)}
-    {banner}{sand}
+    {tuning}{banner}{sand}
     <text class="title" x="{margin}" y="{middle + 34}">Natural patterns</text>
     <text x="{margin}" y="{middle + 60}">From the lowest pitch upward. Orange rises as blue falls. A dim pattern is still at the driving spot, so it's left out of the sand.</text>
     {patterns}
@@ -60,6 +61,21 @@ fn header(drum: Drum, title: Str) -> Html {
     <text class="title" x="{margin}" y="60">{title}</text>
     <text x="{margin}" y="86">{size}, with a skin of {drum.density} g/m² at {drum.tension} N/m. The red ring is the driving spot{weights}.</text>
     """
+}
+
+// The lines that come before the tables, if there are any. Returns them, and where they end.
+fn tuning_section(study: Study, top: Int) -> (List<Html>, Int) {
+  (lines, line_height) = (tuning_lines(study), 26)
+  if lines.is_empty() { return ([], top) }
+  var texts = List<Html>()
+  for i, line in lines {
+    texts.push("""
+      <text class="label" x="{margin}" y="{top + 12 + i * line_height}">{line}</text>
+
+      """)
+  }
+
+  (texts, top + lines.size * line_height + gap / 2)
 }
 
 // A bright band with the table's warning, if it has one. Returns it, and where the sand can start.

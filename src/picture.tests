@@ -1,5 +1,5 @@
 import math { pi }
-import ./fixtures { drum_of, mm, winds_around }
+import ./fixtures { aims_of, drum_of, mm, winds_around }
 import ./viewer
 
 const boomerang =
@@ -216,5 +216,29 @@ test "the picture warns just when the table does, in its words, and clear of all
 
     // On average, a letter is less than 11 pixels wide.
     expect 0.0 < warning.number("x") < F64(page_width - 11 * warning.text.size)
+  }
+}
+
+test "the picture has the lines that come before the tables, above the sand and clear of all else" {
+  outline = each("circle 400", "rectangle 700 150", "rectangle 150 700")
+  drum = drum_of("{outline}; drive 30 20; weight 0 0 {each("0.1 60", "5 5")}")
+  aims = aims_of(each("1=A3", "2=1.5x 1=F#3 3=400 4=A4 6=3x 5=C5"))
+  study = Study(drum, 6, 500, [], aims)
+  page = svg(study, study.pour(1, 1), "drum")
+  lines = report.text(study).cut_text("\n\n").0.lines()
+  expect lines.size == aims.size
+
+  // They follow the two lines of the heading, and each text is below the one before.
+  texts = viewer.tags(page).filter(tag => tag.name == "text")
+  expect texts[2..2 + lines.size].map(text => text.text[..]) == lines
+  for i in 2..=2 + lines.size { expect rows_of(texts[i - 1]).1 < rows_of(texts[i]).0 }
+
+  bottom = rows_of(texts[1 + lines.size]).1
+  for band in viewer.tags(page).filter(tag => tag.name == "rect")[1..] {
+    expect bottom < band.number("y")
+  }
+
+  for figure in viewer.figures(page) {
+    expect bottom < figure.on_page(study.drum.outline.high).1 - 4.0
   }
 }
