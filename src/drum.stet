@@ -1,5 +1,6 @@
 // A drum, and the file that describes one. README.md has the format.
 import ./outline { Outline, Point, encloses, micrometers_per_meter, micrometers_per_mm }
+import ./range { Range }
 import ./shapes { Knot }
 
 // A mass, a size, a density or a tension. The range keeps every pitch finite and above zero.
@@ -16,6 +17,7 @@ pub type Drum {
   pub readonly weights: List<Weight>,
   pub readonly density: Amount,  // in grams per square meter
   pub readonly tension: Amount,  // in newtons per meter
+  pub readonly tension_range: Range?,
   is_circle: Bool,
 }
   // The driving spot and the whole of each weight are on the skin.
@@ -35,6 +37,35 @@ pub fn Drum.wave_speed(self) -> F64 {
 pub fn Drum.is_concentric(self) -> Bool {
   center = Point { x: 0, y: 0 }
   @is_circle and @drive == center and @weights.all(patch => patch.center == center)
+}
+
+// In the file's order. The drum has the amount that's chosen from each.
+pub fn Drum.ranges(self) -> List<Range> { [@tension_range].filter_map(range => range) }
+
+// `choose` gives a number of steps within each range.
+pub fn Drum.tuned(self, choose: fn(Range) -> Int) -> Drum {
+  claim result.is_tuned_from(self)
+
+  tension_range = @tension_range.map(range => range.at(choose(range)))
+  Drum { ..self, tension_range, tension: tension_range?.amount() else @tension }
+}
+
+// Each amount that had a range is a choice from that range, and all else is as it was given.
+pub spec fn Drum.is_tuned_from(self, given: Drum) -> Bool {
+  identical(
+    (@outline, @drive, @weights, @density, @is_circle),
+    (given.outline, given.drive, given.weights, given.density, given.is_circle),
+  ) and is_chosen_or_kept(@tension, @tension_range, given.tension, given.tension_range)
+}
+
+spec fn is_chosen_or_kept(amount: F64, range: Range?, given: F64, given_range: Range?) -> Bool {
+  match (range, given_range) {
+    (none, none) => identical(amount, given)
+    (some(chosen), some(open)) => chosen.is_choice_from(open)
+      and open.low <= chosen.chosen <= open.high
+      and identical(amount, open.measure.amount(chosen.chosen))
+    else => false
+  }
 }
 
 // These suit an ordinary plastic head, and a blob of putty.
@@ -68,6 +99,7 @@ type Draft {
   weights: List<(Int, Weight)> = [],
   density: Amount? = none,
   tension: Amount? = none,
+  tension_range: Range? = none,
 }
 
 pub fn parse(text: Str) -> Drum {
@@ -87,7 +119,11 @@ fn Draft.add(edit self, line: Int, words: [Str]) {
   )
 
   misuse = mistake("expected {keyword.name} {keyword.operands}")
-  numbers = words[1..].map(word => word.to_float() else fail misuse)
+  range = if keyword is :tension { Range.read(line, :tension, words, 1) } else { none }
+
+  // A range stands for its lowest choice, until the drum is tuned.
+  filled_in = range?.chosen_line() else words.join(" ")
+  numbers = filled_in.words().list()[1..].map(word => word.to_float() else fail misuse)
   match (keyword, numbers[..]) {
     (:circle, [width]) => {
       set_once(edit @shape, shapes.ellipse(reach(width, width)), "outline")
@@ -105,7 +141,10 @@ fn Draft.add(edit self, line: Int, words: [Str]) {
     (:weight, [x, y, grams]) => @weights.push((line, weight(x, y, grams, usual_weight_width_mm)))
     (:weight, [x, y, grams, width]) => @weights.push((line, weight(x, y, grams, width)))
     (:skin, [density]) => set_once(edit @density, amount(density), "skin")
-    (:tension, [tension]) => set_once(edit @tension, amount(tension), "tension")
+    (:tension, [tension]) => {
+      set_once(edit @tension, amount(tension), "tension")
+      @tension_range = range
+    }
     else => fail misuse
   }
 
@@ -157,6 +196,7 @@ fn Draft.finish(self) -> Drum {
     weights: @weights.map(((_, patch)) => patch),
     density: @density else usual_density,
     tension: @tension else usual_tension,
+    tension_range: @tension_range,
     is_circle: @is_circle,
   }
 }

@@ -101,3 +101,14 @@ test "a point that's given as both a curve and a corner is a corner" {
 }
 
 expect complaint("curve 1 1; curve 1 1").ends_with("at least three different points")
+
+expect complaint("circle 9; tension 0..0.9")
+  == "2: this range has no whole N/m above 0 in it: widen it, with the low end first"
+
+expect complaint("tension -1..9") == "1: a range's ends have to be from 0 to 1,000,000"
+
+expect complaint("tension {each("1..", "1 .. 9", "1..9 x", "x 1..9")}")
+  == "1: expected tension NEWTONS_PER_METER"
+
+expect complaint("tension 1..9; tension 5") == "2: a drum has only one tension"
+expect complaint("skin 200..300") == "1: expected skin GRAMS_PER_SQUARE_METER"

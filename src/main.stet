@@ -10,6 +10,7 @@ import ./report
 import ./sound
 import ./spectrum { SolveError }
 import ./study { PitchTooHigh, Study }
+import ./tuning
 
 type Count = u32 where it >= 1, "has to be at least 1"
 
@@ -78,15 +79,6 @@ fn advice(error: SolveError) -> Text {
   }
 }
 
-// Says what to change, if the aims don't suit the run.
-fn objection(aims: [Aim], listed: Int) -> Text? {
-  if aims.map(aim => aim.number).max() is some(highest) and highest > listed {
-    return "an aim is at pattern {highest}, but the listed patterns end at {listed}: raise --patterns"
-  }
-
-  none
-}
-
 fn is_same_file(first: Path, second: Path) -> Bool {
   io.is_same_file(first, second) catch e { fail Failure.write_failed("{e}") }
 }
@@ -100,14 +92,14 @@ fn save(path: Path, contents: [u8], drum_file: Path) {
 }
 
 fn run(options: Options) {
-  // What's studied is the drum that was read, with the patterns, grid, pitches and aims that were
-  // asked for.
+  // What's studied is the drum that was read, changed only by a choice from each of its ranges. It
+  // has the patterns, grid, pitches and aims that were asked for.
   claim before Study.new(studied, listed, points, pitches, aims) {
     listed == options.patterns
       and points == options.grid
       and identical(pitches, options.pitches[..])
       and identical(aims, options.aims[..])
-      and every read_drum(_) returned given { identical(studied, given) }
+      and every read_drum(_) returned given { studied.is_tuned_from(given) }
   }
 
   // What's drawn is all the sand that was asked for, poured with the seed that was asked for.
@@ -115,8 +107,14 @@ fn run(options: Options) {
   claim before Study.pour(_, _, seed) { seed == options.seed }
 
   described = read_drum(options.drum)
-  if objection(options.aims, options.patterns) is some(message) { fail Failure.refused(message) }
-  study = Study(described, options.patterns, options.grid, options.pitches, options.aims) catch e {
+  if tuning.objection(described, options.aims, options.patterns) is some(message) {
+    fail Failure.refused(message)
+  }
+
+  study = {
+    tuned = tuning.tune(described, options.aims, options.patterns, options.grid)
+    Study(tuned, options.patterns, options.grid, options.pitches, options.aims)
+  } catch e {
     fail Failure.refused(match e {
       SolveError(error) => advice(error)
       PitchTooHigh(error) => "{error.pitch} is above the listed patterns, which end at {report.format_hertz(error.highest_hertz)} Hz: raise --patterns"

@@ -399,3 +399,63 @@ test "an aim has to be at a listed pattern" with scenarios {
       == "drumhead: an aim is at pattern 4, but the listed patterns end at 3: raise --patterns\n"
   })
 }
+
+test "it finds the tension for a note, and shows the drum at that tension" with scenarios {
+  with_tool(() => {
+    write_file(
+      "head.drum",
+      "# A tom\ncircle 356\ntension   1000..5000  # what the hoop can take\ndrive 90 0\n",
+    )
+    expect run_command("head.drum --aim 1=A3 -n 3 -p A3 -p F#3 -o sand.svg").stdout == """
+      line 3: tension 2722
+      pattern 1 at A3: +0 cents, met
+
+      pattern  ratio     Hz  regions  at the drive
+            1  1.000  220.0        1  moves
+            2  1.593  350.5        2  moves
+            3  1.593  350.5        2  still         same pitch as 2
+
+      driven at Hz  ratio  strongest patterns
+             220.0  1.000  1 (100%)
+             185.0  0.841  1 (92%), 2 (6%), 4 (1%)
+
+      """
+    expect read_file("sand.svg") is some(svg)
+      and svg.contains(">line 3: tension 2722<")
+      and svg.contains(" at 2722 N/m.")
+  })
+}
+
+test "two aims that pull the tension apart share the miss" with scenarios {
+  with_tool(() => {
+    write_file("head.drum", "circle 356\ntension 1000..5000\ndrive 90 0\n")
+    expect run_command("head.drum --aim 2=F4 --aim 1=Bb3 -n 3") == CommandResult {
+      exit_code: 0,
+      stdout: """
+        line 2: tension 2873
+        pattern 2 at F4: +53 cents, missed
+        pattern 1 at Bb3: -53 cents, missed
+
+        pattern  ratio     Hz  regions  at the drive
+              1  1.000  226.0        1  moves
+              2  1.593  360.1        2  moves
+              3  1.593  360.1        2  still         same pitch as 2
+
+        driven at Hz  ratio  strongest patterns
+               226.0  1.000  1 (100%)
+               360.1  1.593  2 (100%)
+
+        """,
+    }
+  })
+}
+
+test "a range of tension needs an aim that isn't a ratio" with scenarios {
+  with_tool(() => {
+    drum = "circle 356; tension 1000..5000; drive 90 0"
+    expect refusal(1, drum, "")
+      == "drumhead: the drum has 1 range and 0 aims: add an --aim, or put a number in place of a range\n"
+    expect refusal(1, drum, "--aim 2=1.5x --aim 4=2x")
+      == "drumhead: tension changes no ratio: aim at a note or at Hz too, or put a number in place of the range on line 2\n"
+  })
+}

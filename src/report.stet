@@ -13,7 +13,8 @@ pub fn text(study: Study) -> Text {
 
 // The picture shows these too.
 pub fn tuning_lines(study: Study) -> List<Text> {
-  study.outcomes.map(outcome => outcome_line(outcome))
+  study.drum.ranges().map(range => "line {range.line}: {range.chosen_line()}")
+    + study.outcomes.map(outcome => outcome_line(outcome))
 }
 
 fn outcome_line(outcome: Outcome) -> Text {

@@ -81,8 +81,7 @@ pub fn Study.new(
       and every i, aim in aims { identical(result.outcomes[i].aim, aim) }
   }
 
-  // The patterns just above a pitch matter as much as those just below it, so some go unlisted.
-  spectrum = Spectrum.solve(drum, listed + listed / 2 + 4, points)
+  spectrum = Spectrum.solve(drum, patterns_to_solve(listed), points)
   resolved_hertz = membrane.highest_resolved_hertz(drum, spectrum.grid)
   entries = List.filled_by(listed, index => entry(spectrum, index, resolved_hertz))
   wanted = if pitches.is_empty() {
@@ -95,6 +94,9 @@ pub fn Study.new(
   outcomes = aims.map(aim => aim.outcome(listed_pitches(entries), entries[aim.number - 1].is_rough))
   Study { drum, spectrum, entries, blends, outcomes }
 }
+
+// The patterns just above a pitch matter as much as those just below it, so some go unlisted.
+pub fn patterns_to_solve(listed: Int) -> Int { listed + listed / 2 + 4 }
 
 // The sand at one pitch.
 pub data Plate { blend: Blend, grains: List<Point> }

@@ -1,0 +1,72 @@
+// An amount that the drum file leaves open, as in `tension 2000..6000`, and the choice for it.
+import ./drum { Amount, Mistake }
+
+pub table Measure | steps_per_unit: F64 | places: Int | step_name: Str {
+  tension         | 1.0                 | 0           | "whole N/m"
+  grams           | 100.0               | 2           | "hundredth of a gram"
+}
+
+// Dividing gives the very number that's read from its decimals, where multiplying by 0.01 may not.
+pub fn Measure.amount(self, steps: Int) -> F64 { F64(steps) / @steps_per_unit }
+
+// Its choices are counted in steps, from `low` to `high`.
+pub type Range {
+  pub readonly line: Int,
+  pub readonly measure: Measure,
+  pub readonly low: Int,
+  pub readonly high: Int,
+  pub readonly chosen: Int,
+  before: Text,  // The line's other words.
+  after: Text,
+}
+  claim 1 <= @low <= @chosen <= @high
+
+// Returns the range in `words[at]`, at its lowest choice, or none if that word isn't a range.
+pub fn Range.read(line: Int, measure: Measure, words: [Str], at: Size) -> Range? {
+  (first, some(last)) = (try words.get(at)).cut_text("..") else return none
+
+  // 0...5 could end at 5 or at .5.
+  if last.starts_with(".") { return none }
+  (from, to) = (try first.to_float(), try last.to_float())
+  if not (0.0 <= from <= 1e6 and 0.0 <= to <= 1e6) {
+    fail Mistake { message: "a range's ends have to be from 0 to 1,000,000" }
+  }
+
+  var low = max(nearest_steps(from, measure), 1), high = nearest_steps(to, measure)
+  if measure.amount(low) < from { low += 1 }
+  if measure.amount(high) > to { high -= 1 }
+  if low > high {
+    fail Mistake {
+      message: "this range has no {measure.step_name} above 0 in it: widen it, with the low end first",
+    }
+  }
+
+  before = words[..at].map(word => "{word} ").join("")
+  after = words[at + 1..].map(word => " {word}").join("")
+  Range { line, measure, low, high, chosen: low, before, after }
+}
+
+fn nearest_steps(amount: F64, measure: Measure) -> Int {
+  (amount * measure.steps_per_unit).round().to_int() else panic("an end is at most 1,000,000")
+}
+
+pub fn Range.at(self, chosen: Int) -> Range {
+  require @low <= chosen <= @high
+  claim result.is_choice_from(self) and result.chosen == chosen
+
+  Range { ..self, chosen }
+}
+
+// Only the choice may differ.
+pub spec fn Range.is_choice_from(self, given: Range) -> Bool {
+  (@line, @measure, @low, @high) == (given.line, given.measure, given.low, given.high)
+    and @before == given.before
+    and @after == given.after
+}
+
+pub fn Range.amount(self) -> Amount {
+  Amount.of(@measure.amount(@chosen)) else panic("a choice is from 0.01 to 1,000,000")
+}
+
+// The line of the drum file, with the choice put in.
+pub fn Range.chosen_line(self) -> Text { "{@before}{@amount().to_fixed(@measure.places)}{@after}" }
