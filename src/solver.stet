@@ -79,7 +79,7 @@ fn multiply(matrix: [Row], vector: [F64]) -> List<F64> {
   List.filled_by(matrix.size, i => matrix[i].times(i, vector))
 }
 
-fn add_multiple(edit sum: [F64], factor: F64, vector: [F64]) {
+pub fn add_multiple(edit sum: [F64], factor: F64, vector: [F64]) {
   require sum.size == vector.size
 
   for i in 0..sum.size { sum[i] += factor * vector[i] }
