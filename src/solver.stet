@@ -75,7 +75,7 @@ pub fn lowest_at_most(matrix: [Row], guess: [F64]) -> F64 {
   math.dot(guess, multiply(matrix, guess)) / math.dot(guess, guess)
 }
 
-fn multiply(matrix: [Row], vector: [F64]) -> List<F64> {
+pub fn multiply(matrix: [Row], vector: [F64]) -> List<F64> {
   List.filled_by(matrix.size, i => matrix[i].times(i, vector))
 }
 

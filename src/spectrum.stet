@@ -50,24 +50,9 @@ pub type SolveError = too_narrow | too_coarse(points_needed: Int) | too_heavy
 pub fn Spectrum.solve(drum: Drum, count: Int, points: Int) -> Spectrum {
   require count >= 1, points >= 1
 
-  grid = Grid(drum.outline, points) catch _ { fail SolveError.too_narrow }
-  if grid.nodes.size < count * nodes_per_pattern {
-    fail SolveError.too_coarse(count * nodes_per_pattern)
-  }
-
+  grid = grid_for(drum, count, points)
   masses = membrane.masses(drum, grid)
-  matrix = membrane.matrix(grid, masses)
-
-  // The heavier a drum, the slower the solver. Guessing at a tent's shape spares it the heaviest.
-  tent = List.filled_by(masses.size, node => grid.nodes[node].clearance * masses[node].sqrt())
-  if solver.lowest_at_most(matrix, tent) < min_eigenvalue { fail SolveError.too_heavy }
-
-  var pairs = solver.lowest(matrix, count, margin: same_pitch.powi(2))
-  if pairs[0].value < min_eigenvalue { fail SolveError.too_heavy }
-  for edit pair in pairs {
-    for node, edit motion in pair.vector { motion /= masses[node].sqrt() }
-  }
-
+  var pairs = lowest_pairs(grid, masses, count)
   face_the_drive(edit pairs, shape => grid.sample(shape, drum.drive))
 
   // Only rings move at the center of a round drum, whatever the grid's error leaves there.
@@ -84,6 +69,35 @@ pub fn Spectrum.solve(drum: Drum, count: Int, points: Int) -> Spectrum {
   })
 
   Spectrum.checked(grid, patterns, masses) else panic("the solver's patterns failed their check")
+}
+
+// Lays a grid of about `points` points, which has to be fine enough for `count` patterns.
+pub fn grid_for(drum: Drum, count: Int, points: Int) -> Grid {
+  require points >= 1
+
+  grid = Grid(drum.outline, points) catch _ { fail SolveError.too_narrow }
+  if grid.nodes.size < count * nodes_per_pattern {
+    fail SolveError.too_coarse(count * nodes_per_pattern)
+  }
+
+  grid
+}
+
+// Each pair's vector is a pattern's shape, just as the grid has it.
+pub fn lowest_pairs(grid: Grid, masses: [F64], count: Int) -> List<Eigenpair> {
+  matrix = membrane.matrix(grid, masses)
+
+  // The heavier a drum, the slower the solver. Guessing at a tent's shape spares it the heaviest.
+  tent = List.filled_by(masses.size, node => grid.nodes[node].clearance * masses[node].sqrt())
+  if solver.lowest_at_most(matrix, tent) < min_eigenvalue { fail SolveError.too_heavy }
+
+  var pairs = solver.lowest(matrix, count, margin: same_pitch.powi(2))
+  if pairs[0].value < min_eigenvalue { fail SolveError.too_heavy }
+  for edit pair in pairs {
+    for node, edit motion in pair.vector { motion /= masses[node].sqrt() }
+  }
+
+  pairs
 }
 
 // A pitch as a multiple of the lowest.
