@@ -7,9 +7,14 @@ import ./shapes { Knot }
 pub type Amount = F64 where 0.001 <= it <= 1e6
 
 // A round patch of something limp, such as putty or tuning paste.
-pub data Weight { center: Point, grams: Amount, width_mm: Amount }
+pub data Weight { center: Point, grams: Amount, width_mm: Amount, range: Range? = none }
 
 pub fn Weight.radius(self) -> F64 { @width_mm * micrometers_per_mm / 2.0 }
+
+fn Weight.tuned(self, choose: fn(Range) -> Int) -> Weight {
+  range = @range.map(open => open.at(choose(open)))
+  Weight { ..self, range, grams: range?.amount() else @grams }
+}
 
 pub type Drum {
   pub readonly outline: Outline,
@@ -40,22 +45,47 @@ pub fn Drum.is_concentric(self) -> Bool {
 }
 
 // In the file's order. The drum has the amount that's chosen from each.
-pub fn Drum.ranges(self) -> List<Range> { [@tension_range].filter_map(range => range) }
+pub fn Drum.ranges(self) -> List<Range> {
+  var ranges = @paste_ranges()
+  if @tension_range is some(range) { ranges.push(range) }
+  ranges.sorted_by(range => range.line)
+}
+
+pub fn Drum.paste_ranges(self) -> List<Range> { @weights.filter_map(patch => patch.range) }
 
 // `choose` gives a number of steps within each range.
 pub fn Drum.tuned(self, choose: fn(Range) -> Int) -> Drum {
   claim result.is_tuned_from(self)
 
   tension_range = @tension_range.map(range => range.at(choose(range)))
-  Drum { ..self, tension_range, tension: tension_range?.amount() else @tension }
+  Drum {
+    ..self,
+    weights: @weights.map(patch => patch.tuned(choose)),
+    tension_range,
+    tension: tension_range?.amount() else @tension,
+  }
 }
 
 // Each amount that had a range is a choice from that range, and all else is as it was given.
 pub spec fn Drum.is_tuned_from(self, given: Drum) -> Bool {
   identical(
-    (@outline, @drive, @weights, @density, @is_circle),
-    (given.outline, given.drive, given.weights, given.density, given.is_circle),
-  ) and is_chosen_or_kept(@tension, @tension_range, given.tension, given.tension_range)
+    (@outline, @drive, @density, @is_circle),
+    (given.outline, given.drive, given.density, given.is_circle),
+  )
+    and is_chosen_or_kept(@tension, @tension_range, given.tension, given.tension_range)
+    and @weights.size == given.weights.size
+    and every i, patch in @weights {
+      identical(
+        (patch.center, patch.width_mm),
+        (given.weights[i].center, given.weights[i].width_mm),
+      )
+        and is_chosen_or_kept(
+          patch.grams,
+          patch.range,
+          given.weights[i].grams,
+          given.weights[i].range,
+        )
+    }
 }
 
 spec fn is_chosen_or_kept(amount: F64, range: Range?, given: F64, given_range: Range?) -> Bool {
@@ -119,7 +149,11 @@ fn Draft.add(edit self, line: Int, words: [Str]) {
   )
 
   misuse = mistake("expected {keyword.name} {keyword.operands}")
-  range = if keyword is :tension { Range.read(line, :tension, words, 1) } else { none }
+  range = match keyword {
+    :tension => Range.read(line, :tension, words, 1)
+    :weight => Range.read(line, :grams, words, 3)
+    else => none
+  }
 
   // A range stands for its lowest choice, until the drum is tuned.
   filled_in = range?.chosen_line() else words.join(" ")
@@ -138,8 +172,9 @@ fn Draft.add(edit self, line: Int, words: [Str]) {
     (:corner | :curve, [x, y]) =>
       @knots.push(Knot { at: point(x, y), is_smooth: keyword is :curve })
     (:drive, [x, y]) => set_once(edit @drive, point(x, y), "driving spot")
-    (:weight, [x, y, grams]) => @weights.push((line, weight(x, y, grams, usual_weight_width_mm)))
-    (:weight, [x, y, grams, width]) => @weights.push((line, weight(x, y, grams, width)))
+    (:weight, [x, y, grams]) =>
+      @weights.push((line, weight(x, y, grams, usual_weight_width_mm, range)))
+    (:weight, [x, y, grams, width]) => @weights.push((line, weight(x, y, grams, width, range)))
     (:skin, [density]) => set_once(edit @density, amount(density), "skin")
     (:tension, [tension]) => {
       set_once(edit @tension, amount(tension), "tension")
@@ -169,8 +204,8 @@ fn point(x_mm: F64, y_mm: F64) -> Point {
 
 fn reach(width: F64, height: F64) -> Point { point(amount(width) / 2.0, amount(height) / 2.0) }
 
-fn weight(x: F64, y: F64, grams: F64, width: F64) -> Weight {
-  Weight { center: point(x, y), grams: amount(grams), width_mm: amount(width) }
+fn weight(x: F64, y: F64, grams: F64, width: F64, range: Range?) -> Weight {
+  Weight { center: point(x, y), grams: amount(grams), width_mm: amount(width), range }
 }
 
 fn Draft.finish(self) -> Drum {
@@ -190,14 +225,40 @@ fn Draft.finish(self) -> Drum {
     }
   }
 
+  density = @density else usual_density
+  check_paste(
+    @weights.filter_map(((_, patch)) => patch.range),
+    outline.area() * density / micrometers_per_meter.powi(2),
+  )
   Drum {
     outline,
     drive,
     weights: @weights.map(((_, patch)) => patch),
-    density: @density else usual_density,
+    density,
     tension: @tension else usual_tension,
     tension_range: @tension_range,
     is_circle: @is_circle,
+  }
+}
+
+fn check_paste(ranges: [Range], skin_grams: F64) {
+  if ranges.get(3) is some(fourth) {
+    fail Mistake {
+      line: fourth.line,
+      message: "only three weights may have a range: put a number in place of this one",
+    }
+  }
+
+  // The margin keeps rounding from refusing exactly ten times.
+  max_grams = 10.0 * skin_grams * (1.0 + 1e-12)
+  for range in ranges {
+    if range.measure.amount(range.high) > max_grams {
+      highest = ((100.0 * max_grams).floor() / 100.0).to_fixed(2)
+      fail Mistake {
+        line: range.line,
+        message: "this range allows over ten times the bare skin's mass: end it at {highest} or less",
+      }
+    }
   }
 }
 

@@ -112,3 +112,35 @@ expect complaint("tension {each("1..", "1 .. 9", "1..9 x", "x 1..9")}")
 
 expect complaint("tension 1..9; tension 5") == "2: a drum has only one tension"
 expect complaint("skin 200..300") == "1: expected skin GRAMS_PER_SQUARE_METER"
+
+test "ranges are listed in the file's order, and tuning changes just their amounts" {
+  lines = "circle 356; weight 0 0  0..5; weight 9 9 2 30; tension 1..9 # ..; weight 5 0 1..2 40; drive 1 2"
+  tuned = fixtures.drum_of(lines).tuned(range => range.high - 3)
+  expect tuned.ranges().map(range => (range.line, range.chosen_line()))
+    == [(2, "weight 0 0 4.97"), (4, "tension 6"), (5, "weight 5 0 1.97 40")]
+  expect tuned.weights.map(patch => (patch.center, F64(patch.grams), F64(patch.width_mm)))
+    == [(mm(0, 0), 4.97, 25.0), (mm(9, 9), 2.0, 30.0), (mm(5, 0), 1.97, 40.0)]
+  expect tuned.tension == 6.0
+}
+
+expect complaint("weight {each("0..5 0 1", "0 0 1 5..9", "0..5 0 0..5", "0 0 0..5 5..9", "0..5")}")
+  == "1: expected weight X Y GRAMS [WIDTH]"
+
+expect complaint("weight 0 0 0..0.009")
+  == "1: this range has no hundredth of a gram above 0 in it: widen it, with the low end first"
+
+test "three weights may have a range, however many have none" {
+  lines = "circle 356; drive 0 0; tension 1..9{"; weight 0 0 1; weight 0 0 1..2".repeat(3)}"
+  expect complaint(lines) == "accepted"
+  expect complaint("{lines}; weight 0 0 3..3")
+    == "10: only three weights may have a range: put a number in place of this one"
+}
+
+test "a range may go up to ten times the bare skin's mass, wherever the skin is given" {
+  tenths = each(2600..2620)
+  (skin, limit) = ("skin {F64(tenths) / 10.0}", (F64(tenths) / 100.0).to_fixed(2))
+  drum = "rectangle 100 100; drive 0 0; weight 0 0 99; weight 0 0 0..1; weight 0 0"
+  expect complaint("{drum} 0..{limit}{each("", "9")}; {skin}") == "accepted"
+  expect complaint("{drum} 0..{F64(tenths + 1) / 100.0}; {skin}")
+    == "5: this range allows over ten times the bare skin's mass: end it at {limit} or less"
+}

@@ -459,3 +459,93 @@ test "a range of tension needs an aim that isn't a ratio" with scenarios {
       == "drumhead: tension changes no ratio: aim at a note or at Hz too, or put a number in place of the range on line 2\n"
   })
 }
+
+test "it finds a tension and a paste together" with scenarios {
+  with_tool(() => {
+    write_file(
+      "head.drum",
+      "ellipse 400 280\ntension 1000..5000\nweight 0 0 0..10 120\ndrive 130 -50\n",
+    )
+    result = run_command("head.drum --aim 1=G3 --aim 2=E4 -n 3 --grid 2500 -p 1x -p E4")
+    expect result.exit_code == 0 and result.stdout == """
+      line 2: tension 2864
+      line 3: weight 0 0 3.96 120
+      pattern 1 at G3: +0 cents, met
+      pattern 2 at E4: +0 cents, met
+
+      pattern  ratio     Hz  regions  at the drive
+            1  1.000  196.0        1  moves
+            2  1.682  329.6        2  moves
+            3  1.889  370.3        2  moves
+
+      driven at Hz  ratio  strongest patterns
+             196.0  1.000  1 (100%)
+             329.6  1.682  2 (100%)
+
+      """
+  })
+}
+
+test "it finds the paste for a ratio" with scenarios {
+  with_tool(() => {
+    write_file("head.drum", "circle 356\nweight 90 0 0..12 60\ndrive 30 -90\n")
+    result = run_command("head.drum --aim 2=1.6x -n 3 --grid 2500")
+    expect result.exit_code == 0 and result.stdout == """
+      line 2: weight 90 0 5.70 60
+      pattern 2 at 1.6x: +0 cents, met
+
+      pattern  ratio     Hz  regions  at the drive
+            1  1.000  175.9        1  moves
+            2  1.600  281.4        2  moves
+            3  2.031  357.3        2  moves
+
+      driven at Hz  ratio  strongest patterns
+             175.9  1.000  1 (100%)
+             281.4  1.600  2 (100%)
+             357.3  2.031  3 (100%)
+
+      """
+  })
+}
+
+test "a paste that's too small and heavy for the grid leaves its aim unsure" with scenarios {
+  with_tool(() => {
+    write_file("head.drum", "circle 356\nweight 0 0 0..4 5\ndrive 90 0\n")
+    result = run_command("head.drum --aim 1=147 -n 2 --grid 2500")
+    expect result.exit_code == 0 and result.stdout == """
+      line 2: weight 0 0 4.00 5
+      pattern 1 at 147: +51 cents, unsure
+
+      pattern  ratio     Hz  regions  at the drive
+            1  1.000  151.4        1  moves
+            2  1.943  294.1        2  moves
+      Patterns from 1 up may be wrong, since their waves are too short for this grid. Raise --grid.
+
+      driven at Hz  ratio  strongest patterns
+             151.4  1.000  1 (100%)
+             294.1  1.943  2 (100%)
+
+      """
+  })
+}
+
+test "each range needs an aim" with scenarios {
+  with_tool(() => {
+    expect refusal(
+      1,
+      "circle 356; tension 1000..5000; weight 0 0 0..10 120; drive 90 0",
+      "--aim 1=A3",
+    )
+      == "drumhead: the drum has 2 ranges and 1 aim: add an --aim, or put a number in place of a range\n"
+  })
+}
+
+test "a range that's refused has its line named" with scenarios {
+  with_tool(() => {
+    range = each("0..0", "5..2", "-1..5", "0..1000001", "0..259")
+    expect refusal(1, "circle 356; drive 90 0; weight 0 0 {range}", "--aim 1=A3")
+      .starts_with("drumhead: head.drum:3: ")
+    expect refusal(1, "circle 356; drive 90 0{"; weight 0 0 0..5".repeat(4)}", "--aim 1=A3")
+      .starts_with("drumhead: head.drum:6: only three weights")
+  })
+}

@@ -93,7 +93,11 @@ pub fn explore(spans: [Span], sample: pure fn([Int]) -> Sample) -> List<Int> {
   best_of(samples)
 }
 
-fn add_samples(edit samples: Samples, wanted: [List<Int>], sample: pure fn([Int]) -> Sample) {
+fn add_samples<E>(
+  edit samples: Samples,
+  wanted: [List<Int>],
+  sample: pure fn([Int]) -> Sample fails E,
+) {
   fresh = Set.of(wanted.filter(amounts => not samples.has(amounts))).keys()
   for i, found in parallel.map(fresh, amounts => sample(amounts)) { samples[fresh[i]] = found }
 }
@@ -147,7 +151,7 @@ fn Cell.split(self, edit cells: Heap<Cell>, samples: Samples) {
   }
 }
 
-fn replaced<T: Copy>(items: [T], at: Size, take item: T) -> List<T> {
+pub fn replaced<T: Copy>(items: [T], at: Size, take item: T) -> List<T> {
   var changed = copy items
   changed[at] = item
   changed
@@ -173,7 +177,11 @@ fn nearest_mix(points: [List<F64>]) -> F64 {
 
 // Goes on from `start` until no step of one paste does better. Its stride grows while it gains, so
 // a long slope takes few samples.
-pub fn descend(spans: [Span], start: [Int], sample: pure fn([Int]) -> Sample) -> List<Int> {
+pub fn descend<E>(
+  spans: [Span],
+  start: [Int],
+  sample: pure fn([Int]) -> Sample fails E,
+) -> List<Int> {
   var samples = Samples(), best = copy start, stride = 1
   loop {
     var wanted: List<List<Int>> = [best]
