@@ -549,3 +549,45 @@ test "a range that's refused has its line named" with scenarios {
       .starts_with("drumhead: head.drum:6: only three weights")
   })
 }
+
+// The picture's lines with sand in them, and the sound.
+fn sand_and_sound() -> (List<Text>, List<u8>) {
+  page = read_file("sand.svg") else panic("it was saved")
+  sand = page.lines().filter(line => line.contains("class=\"sand\"")).map(line => copy line)
+  (sand, read_file_bytes("tap.wav") else panic("it was saved"))
+}
+
+test "the chosen lines, copied into the file, give the same misses, tables, sand and sound"
+    with scenarios {
+  with_tool(() => {
+    (lines, aims) = each(
+      (
+        "circle 356; weight 0 0 0..9 150 # paste; drive 0 0; tension 1e3..5e3",
+        "--aim 1=G3 --aim 4=2.3x",
+      ),
+      (
+        "weight\t-40.50 +9 0..9; ; rectangle 400 300; weight 9 9 1.234; drive 70 50",
+        "--aim 2=1.5x",
+      ),
+      (
+        "tension 0..1000000; ellipse 400 280; weight 0 0 0..50 200; weight 90 0 .5..7 60; weight 0 70 0..3; drive 9 9",
+        "--aim 4=A5 --aim 1=D4 --aim 2=1.6x --aim 3=2x",
+      ),
+    )
+    command =
+      "head.drum {aims} -n 4 --grid 400 --grains 30 -p 1.2x -p 1x -o sand.svg --sound tap.wav"
+    var file = lines.split_text("; ").map(line => copy line)
+    write_file("head.drum", file.join("\n"))
+    tuned = run_command(command)
+    expect tuned.exit_code == 0 and read_file("head.drum") == file.join("\n")
+    (made, ranges) = (sand_and_sound(), file.count(line => line.contains("..")))
+    for chosen in tuned.stdout.lines()[..ranges] {
+      (number, some(line)) = chosen.trim_prefix("line ").cut_text(": ") else panic("it's a line")
+      file[(number.to_int() else panic("it has a number")) - 1] = line
+    }
+
+    write_file("head.drum", file.join("\n"))
+    expect run_command(command).stdout.lines() == tuned.stdout.lines()[ranges..]
+    expect sand_and_sound() == made and made.0.size == 2
+  })
+}
