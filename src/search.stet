@@ -64,14 +64,21 @@ fn best_of(samples: Samples) -> List<Int> {
     else panic("the least ties with itself")
 }
 
-// A part of the search, whose corners have been sampled. `bends` says how far the misses may stray
-// from a straight line along each span, and `floor` is the least misfit that this leaves room for.
-data Cell { spans: List<Span>, bends: List<F64>, floor: F64 }
+// A part of the search, whose corners have been sampled. `nearest` is the least misfit that it
+// could have if the misses were straight in between, and `bends` says how far they may stray along
+// each span.
+data Cell { spans: List<Span>, nearest: F64, bends: List<F64> }
 
-fn Cell.is_lower(self, other: Cell) -> Bool { @floor < other.floor }
+fn Cell.floor(self) -> F64 { @nearest - @bends.sum() }
 
-// Searches all of the spans, by splitting the cell with the lowest floor until none is below the
-// best sample (branch and bound). The floors are generous estimates, so this promises nothing.
+// Where the misses are smooth, they stray by only an eighth of the bends. Going by the floor would
+// use up the samples on wide cells, before any narrow valley was followed down.
+fn Cell.likely_least(self) -> F64 { @nearest - @bends.sum() / 8.0 }
+
+fn Cell.is_likelier(self, other: Cell) -> Bool { @likely_least() < other.likely_least() }
+
+// Searches all of the spans, by splitting the likeliest cells until none has a floor below the best
+// sample (branch and bound). The floors are generous estimates, so this promises nothing.
 pub fn explore(spans: [Span], sample: pure fn([Int]) -> Sample) -> List<Int> {
   var samples = Samples(), cells = Heap<Cell>()
   add_samples(edit samples, corners(spans), sample)
@@ -79,10 +86,8 @@ pub fn explore(spans: [Span], sample: pure fn([Int]) -> Sample) -> List<Int> {
   while samples.size < max_samples {
     to_beat = if samples.size < min_samples { F64.infinity() } else { least_misfit(samples) }
     var batch = List<Cell>()
-    while batch.size < batch_size
-        and cells.pop(Cell.is_lower) is some(cell)
-        and cell.floor < to_beat {
-      batch.push(cell)
+    while batch.size < batch_size and cells.pop(Cell.is_likelier) is some(cell) {
+      if cell.floor() < to_beat { batch.push(cell) }
     }
 
     if batch.is_empty() { break }
@@ -114,7 +119,7 @@ fn offer(edit cells: Heap<Cell>, spans: [Span], seen_bends: [F64], samples: Samp
   })
 
   nearest = nearest_mix(corners(spans).map(amounts => misses_at(amounts, samples)))
-  cells.push(Cell { spans, bends, floor: nearest - bends.sum() }, Cell.is_lower)
+  cells.push(Cell { spans, nearest, bends }, Cell.is_likelier)
 }
 
 fn misses_at(amounts: [Int], samples: Samples) -> List<F64> {

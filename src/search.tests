@@ -78,3 +78,21 @@ test "a descent ends in its spans, where no step does better" (
     }
   }
 }
+
+// Like three pitches under three layers of paste that nearly stand in for each other.
+fn cents_flat(amounts: [Int]) -> List<F64> {
+  [[1.0, 1.5, 2.0], [0.9, 1.3, 1.7], [0.7, 1.03, 1.3]].map(shares => {
+    600.0 * (1.0 + math.dot(shares, amounts.map(steps => F64(steps))) / 3000.0).log2()
+  })
+}
+
+test "a long, bent valley with an almost level floor is followed down before the samples run out" {
+  target = each([921, 188, 1164], [2812, 1285, 1076])
+  found = explore([up_to(20_000), up_to(20_000), up_to(20_000)], amounts => {
+    var misses = cents_flat(amounts)
+    add_multiple(edit misses, -1.0, cents_flat(target))
+    sample_of(misses)
+  })
+
+  expect found == target[..]
+}
