@@ -1,0 +1,36 @@
+#!/bin/sh
+# Tunes the tabla with the built program, $PROGRAM, on the usual grid, as README.md shows.
+set -eu
+
+aims='--aim 2=D5 --aim 4=A5 --aim 5=A5 --aim 7=D6 --aim 9=D6'
+tabla=$(dirname "$0")/../examples/tabla.drum
+mkdir open chosen
+sed 's/3300/2000..6000/; s/2\.6/0..5/; s/1\.6/0..5/' "$tabla" > open/tabla.drum
+timeout 60 "$PROGRAM" open/tabla.drum $aims -o open/sand.svg --sound open/tap.wav > open/out
+
+head -n 9 open/out > opening
+diff - opening <<'END'
+line 4: tension 3524
+line 5: weight 0 0 3.43 70
+line 6: weight 0 0 0.78 50
+pattern 2 at D5: +3 cents, met
+pattern 4 at A5: -4 cents, met
+pattern 5 at A5: -4 cents, met
+pattern 7 at D6: +0 cents, met
+pattern 9 at D6: +5 cents, met
+
+END
+
+# With the chosen lines copied in, all else is the same. The drawings only move up the page.
+sed 's/3300/3524/; s/2\.6/3.43/; s/1\.6/0.78/' "$tabla" > chosen/tabla.drum
+"$PROGRAM" chosen/tabla.drum $aims -o chosen/sand.svg --sound chosen/tap.wav > chosen/out
+tail -n +4 open/out | diff - chosen/out
+cmp open/tap.wav chosen/tap.wav
+for run in open chosen; do grep '<path' $run/sand.svg > $run/paths; done
+cmp open/paths chosen/paths
+
+# The widest ranges that are allowed: a million tensions, and 100 million choices for each weight.
+printf '%s\n' 'circle 30000' 'tension 0..1000000' 'weight 0 0 0..1000000 9000' \
+  'weight 5000 0 0..1000000 4000' 'weight 0 7000 0..1000000 3000' 'drive 40 15' > huge.drum
+"$PROGRAM" huge.drum -n 5 --grid 2000 --aim 1=20 --aim 2=1.5x --aim 4=2.3x --aim 5=2.6x > out
+[ "$(grep -c '+0 cents, met' out)" = 4 ]
