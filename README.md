@@ -30,6 +30,7 @@ Every run prints the natural patterns, and then what's blended at each pitch:
 | `-o FILE` | Saves an SVG of the sand at each pitch, with a drawing of each pattern below. A name that ends in `.ppm`, `.png`, `.jpg`, `.jpeg` or `.pdf`, in either case, is a wrong option, and nothing is written. |
 | `--sound FILE` | Saves a WAV of a tap on the driving spot. |
 | `-p PITCH` | Drives the skin at `440` Hz, at a note such as `F#3`, or at `1.59x` its lowest pitch. Repeat it for more. Without it, you get each listed pitch that the drive can sound. |
+| `--aim N=PITCH` | Asks that pattern N have that pitch: `1=D4`, `1=294` or `2=1.5x`. Repeat it for more. See [Tuning](#tuning). |
 | `-n N` | Lists N patterns (12). Raise it to ask for a pitch above them. |
 | `--grid POINTS` | Lays about this many points over the skin (10,000). More is slower and more exact. |
 | `--grains N` | Pours N grains for each pitch (9,000). |
@@ -54,6 +55,55 @@ Lengths are in millimeters, y points up, and `#` starts a comment. A drum needs 
 | `weight X Y GRAMS [WIDTH]` | A round patch of putty or paste, 25 mm wide unless you say. Any number of them. |
 | `skin GRAMS_PER_SQUARE_METER` | 260 unless you say. |
 | `tension NEWTONS_PER_METER` | 3000 unless you say. |
+
+## Tuning
+
+The tension, and the grams of up to three weights, may be a range such as `0..5`. Give an `--aim` for
+each range, or more, and the command chooses the amounts. This is examples/tabla.drum with ranges:
+
+    # Layers of tuning paste pull a round drum's overtones toward whole multiples of the lowest pitch.
+    circle 140
+    skin 250
+    tension 2000..6000
+    weight 0 0 0..5 70
+    weight 0 0 0..5 50
+    drive 40 15
+
+It takes about 3 seconds on four cores:
+
+    $ tmp/drumhead tabla.drum --aim 2=D5 --aim 4=A5 --aim 5=A5 --aim 7=D6 --aim 9=D6
+    line 4: tension 3524
+    line 5: weight 0 0 3.43 70
+    line 6: weight 0 0 0.78 50
+    pattern 2 at D5: +3 cents, met
+    pattern 4 at A5: -4 cents, met
+    pattern 5 at A5: -4 cents, met
+    pattern 7 at D6: +0 cents, met
+    pattern 9 at D6: +5 cents, met
+
+    pattern  ratio      Hz  regions  at the drive
+          1  1.000   318.0        1  moves
+          2  1.850   588.2        2  moves
+    ...
+
+The tables, sand and sound are the tuned drum's, and the picture has those first lines too. Copy the
+chosen lines into your file to get the same again. Patterns' numbers and ratios, for `-p` too, go by
+the tuned drum's table.
+
+A miss is in cents, and positive when the drum is sharp. An aim is `unsure` if its pattern is warned
+of, else `met` if the printed miss is 5 or less either way, else `missed`. All three exit with 0. With
+no ranges, aims just report their misses.
+
+The choices are the whole N/m, or hundredths of a gram, in a range, with its ends but never zero. The
+command looks all over the ranges for the least sum of squared misses, and on a tie for less paste. A
+search can't try everything, so it promises just this: **no other tension does better, nor does one
+step of one weight with the tension chosen again.** More ranges, and aims at higher patterns, take
+longer: three weights and an aim at pattern 30 take about half a minute.
+
+It exits with 2 for a malformed aim, two aims for one pattern, or a ratio for pattern 1. It exits with
+1 for an aim above `-n`, fewer aims than ranges, or a range of tension when every aim is a ratio. So it
+does for a range that has no choice in it, has an end below 0 or above 1,000,000, is on a fourth
+weight, or allows over ten times the bare skin's mass.
 
 ## How far to trust it
 
@@ -95,6 +145,10 @@ times that takes a minute or more.
   program changes files in no other way. This doesn't cover another program that swaps them between
   the question and the save.
 - A tap has 3 seconds of samples, and is refused just if no driven pattern is below 22,050 Hz.
+- Tuning changes only the amounts that had a range, and the drum that's studied is the tuned one.
+- Each aim gets its own verdict, in your order, from the pitches in the table. It's `unsure` just if
+  its pattern's entry is marked for the warning, and `met` just if it isn't and the rounded miss is 5
+  or less either way. Reading the aim, working out the cents and printing them are only tested.
 
 These are about runs that finish. That a run does finish, without a panic or a wrong refusal, is only
 tested. So is that the outline is the one that your file describes.
@@ -104,6 +158,8 @@ tested. So is that the outline is the one that your file describes.
   It's proved that this check can't be skipped, and that the table's entries are the first of those
   patterns, each once and in order. That the check knows a repeat when it sees one, and printing the
   entries, are only tested.
+- Each chosen amount is one of its range's choices, and it's proved that this check can't be skipped.
+  Working out the choices from the ends that you wrote is only tested.
 
 **Only tested**
 - The pitches: against theory for circles, rectangles, a heavy weight and the tabla's two layers,
@@ -114,11 +170,14 @@ tested. So is that the outline is the one that your file describes.
   in its middle. Of several weights, the warning goes by the one that's heaviest for its size.
 - That just the rings of a centered `circle` move, and that none of them is dropped: against theory,
   with paste of many sizes, on many grids.
+- The tuning's promise, on random drums and aims. On small ranges and grids, the choice is also
+  compared with trying every one.
+- That the chosen lines, copied into the file, give the same misses, tables, sand and sound.
 - The counts of regions, the blends, that sand gathers on its own pitch's still lines, and that each
   seed pours it another way.
-- The picture: that it's upright and to scale, with the right captions, shapes and dimming, and
-  that it warns just when the table does. Where Chromium is installed, a script also checks that
-  every grain shows in it, at its own place.
+- The picture: that it's upright and to scale, with the right captions, shapes and dimming, that it
+  warns just when the table does, and that the tuning's lines are clear of all else. Where Chromium is
+  installed, a script also checks that every grain shows in it, at its own place.
 - The sound: each pattern's pitch, how loud it is, and how it fades.
 - That a picture's name is refused just if it ends as a PPM's, PNG's, JPEG's or PDF's does.
 - That a link doesn't hide the drum file from its check, and that a run never leaves half a picture.
