@@ -1,10 +1,9 @@
 # Notes
 
 ## Open questions
-- **Is "a fourth weight" the fourth with a range, or the fourth in the file?** It's taken to be the
-  fourth with a range, so any number of fixed weights may come before three that are tuned.
-- **Is ten times the skin's mass a limit for each range, or for all the paste?** It's taken to be for
-  each range, and goes by the range's heaviest choice.
+- **What if the tuned drum's name is the drum file's own?** That's so if you put a range back into
+  `tabla.tuned.drum`, and run it with `-o tabla.svg`. Rule 6 is taken to come first: the picture is
+  saved, your file is left alone, and the run is refused with exit code 1.
 
 ## Rules that must always hold
 1. Patterns are listed from the lowest pitch upward.
@@ -19,6 +18,8 @@
    sand and sound.
 9. Every chosen amount is within its range, and nothing else about my drum is changed.
 10. An aim reads `met` only if the drum that's shown meets it, with no warning on that pattern.
+11. Run with the same options, the saved drum gives the very same misses, tables, sand and sound.
+12. The saved drum differs from my drum file only where I wrote a range.
 
 ## Other rules
 - Of patterns with exactly one pitch, the first is turned to have all the motion at the driving
@@ -53,11 +54,19 @@
   skin is heaviest: at the center of a weight, or on bare skin if there's none. So a weight that's too
   small and heavy for the grid isn't refused. Rule 5, and the rule that just rings move, can't be
   relied on from that pattern up.
-- The picture is saved before the sound, and stays if the sound is then refused.
+- The picture is saved first, then the tuned drum, and then the sound. If one is refused or can't be
+  saved, the run ends there, and those before it stay. None may replace another.
+- A drum with a range, whose picture is `NAME.svg` in any case of letters, is saved beside it as
+  `NAME.tuned.drum`, whatever the verdicts. It replaces an earlier one, and is never left half written.
+  No other run writes or removes such a file.
+- The tuned drum isn't saved through a symbolic link at its name, since you didn't name the file that
+  the link leads to. The run fails instead.
 - A note's octave goes with its letter, so `Cb4` is `B3`, and `B#3` is `C4`.
 - The choice has the least sum of squared misses, before they're rounded. Two choices tie if the
   square roots of their sums are within a billionth of a cent, and then the one with less paste in all
   is taken. A warning plays no part in the choice.
+- Three weights may have a range, however many have none. Ten times the skin's mass is a limit for
+  each range, and goes by its heaviest choice.
 - A range with one choice in it still counts as a range. One with three dots, as in `0...5`, is
   refused, since it could be read in two ways.
 - A mistake in the drum file is reported before a mistake in how the aims fit it. A pitch after `-p`
