@@ -24,6 +24,7 @@ pub type Drum {
   pub readonly tension: Amount,  // in newtons per meter
   pub readonly tension_range: Range?,
   is_circle: Bool,
+  pub readonly source: Text,  // The file's text, with its ranges as they were written.
 }
   // The driving spot and the whole of each weight are on the skin.
   claim encloses(@outline.edges, @drive)
@@ -53,6 +54,14 @@ pub fn Drum.ranges(self) -> List<Range> {
 
 pub fn Drum.paste_ranges(self) -> List<Range> { @weights.filter_map(patch => patch.range) }
 
+// The file's text, with each range replaced by its choice.
+pub fn Drum.tuned_text(self) -> Text {
+  // Unlike `lines`, this keeps each CR, a byte order mark, and the way that the last line ends.
+  var lines = @source.split('\n').map(line => copy line)
+  for range in @ranges() { lines[range.line - 1] = range.fill_in(lines[range.line - 1]) }
+  lines.join("\n")
+}
+
 // `choose` gives a number of steps within each range.
 pub fn Drum.tuned(self, choose: fn(Range) -> Int) -> Drum {
   claim result.is_tuned_from(self)
@@ -69,8 +78,8 @@ pub fn Drum.tuned(self, choose: fn(Range) -> Int) -> Drum {
 // Each amount that had a range is a choice from that range, and all else is as it was given.
 pub spec fn Drum.is_tuned_from(self, given: Drum) -> Bool {
   identical(
-    (@outline, @drive, @density, @is_circle),
-    (given.outline, given.drive, given.density, given.is_circle),
+    (@outline, @drive, @density, @is_circle, @source),
+    (given.outline, given.drive, given.density, given.is_circle, given.source),
   )
     and is_chosen_or_kept(@tension, @tension_range, given.tension, given.tension_range)
     and @weights.size == given.weights.size
@@ -140,7 +149,7 @@ pub fn parse(text: Str) -> Drum {
     draft.add(index + 1, words) catch e { fail Mistake { ..e, line: index + 1 } }
   }
 
-  draft.finish()
+  draft.finish(text)
 }
 
 fn Draft.add(edit self, line: Int, words: [Str]) {
@@ -208,7 +217,7 @@ fn weight(x: F64, y: F64, grams: F64, width: F64, range: Range?) -> Weight {
   Weight { center: point(x, y), grams: amount(grams), width_mm: amount(width), range }
 }
 
-fn Draft.finish(self) -> Drum {
+fn Draft.finish(self, source: Str) -> Drum {
   points = @shape else shapes.through(@knots) else fail mistake(out_of_range)
   outline = Outline(points) catch e {
     fail mistake(match e {
@@ -238,6 +247,7 @@ fn Draft.finish(self) -> Drum {
     tension: @tension else usual_tension,
     tension_range: @tension_range,
     is_circle: @is_circle,
+    source,
   }
 }
 

@@ -144,3 +144,70 @@ test "a range may go up to ten times the bare skin's mass, wherever the skin is 
   expect complaint("{drum} 0..{F64(tenths + 1) / 100.0}; {skin}")
     == "5: this range allows over ten times the bare skin's mass: end it at {limit} or less"
 }
+
+test "a range is replaced by its choice, and the same words in a comment aren't" {
+  lines = "# tension 1000..5000\ncircle 356\ndrive 90 0\ntension   "
+  tuned = parse("{lines}1000..5000  # the hoop takes 1000..5000\n").tuned(_ => 2722)
+  expect tuned.tuned_text() == "{lines}2722  # the hoop takes 1000..5000\n"
+}
+
+table Gap | text: Str {
+  space   | " "
+  wide    | "   "
+  tab     | "\t"
+  feed    | " \u{c}"
+  cr      | "\r"
+}
+
+table Ending | text: Str {
+  lf         | "\n"
+  crlf       | "\r\n"
+  blanks     | " \t\r\n\n\r\n"
+  comment    | "#0..5 1e3..5e3\n"
+  comments   | "  # ½ of 0..5 \r.5..7\r\n# weight 0 0 0..5\n"
+}
+
+// Each line's words have a gap before them, and the last line may have no ending.
+fn laid_out(lines: [Text], layout: [(Gap, Ending)], is_ended: Bool) -> Text {
+  var text = ""
+  for i, line in lines {
+    (gap, ending) = layout[i]
+    for word in line.words() { text.add("{gap.text}{word}") }
+    if is_ended or i + 1 < lines.size { text.add(ending.text) }
+  }
+
+  text
+}
+
+fn lines_with(first: Str, tension: Str, second: Str, third: Str) -> List<Text> {
+  [
+    "weight 0 0 {first}",
+    "ellipse 400 280.0",
+    "tension {tension}",
+    "weight +9 -9.50 {second} 070",
+    "weight 0 5 1.234",
+    "drive 40 15",
+    "weight 0.5 5 {third} 5",
+  ]
+}
+
+type Steps = Int where 1 <= it <= 499
+
+test "however a file is laid out, only its ranges change, and it reads back as the tuned drum" (
+  layout: [(Gap, Ending); 7],
+  is_ended: Bool,
+  steps: Steps,
+) {
+  mark = each("", "\u{feff}", "\u{feff}\u{feff}")
+  open = laid_out(lines_with("0..5", "1e3..5e3", ".5..7", "0..5"), layout, is_ended)
+  tuned =
+    parse("{mark}{open}").tuned(range => if range.line == 1 { steps } else { range.high - steps })
+  grams = [Int(steps), 700 - steps, 500 - steps].map(n => "{n / 100}.{(n % 100).zero_pad(2)}")
+  chosen = laid_out(lines_with(grams[0], "{5000 - steps}", grams[1], grams[2]), layout, is_ended)
+  expect tuned.tuned_text() == "{mark}{chosen}"
+
+  again = parse(tuned.tuned_text())
+  expect again.tuned_text() == "{mark}{chosen}" and again.ranges().is_empty()
+  expect again.tension == tuned.tension
+  expect again.weights == tuned.weights.map(patch => Weight { ..patch, range: none })
+}

@@ -16,7 +16,8 @@ pub type Range {
   pub readonly low: Int,
   pub readonly high: Int,
   pub readonly chosen: Int,
-  before: Text,  // The line's other words.
+  pub readonly written: Text,  // Its own word, such as 0..5.
+  before: Text,                // The line's other words.
   after: Text,
 }
   claim 1 <= @low <= @chosen <= @high
@@ -43,7 +44,7 @@ pub fn Range.read(line: Int, measure: Measure, words: [Str], at: Size) -> Range?
 
   before = words[..at].map(word => "{word} ").join("")
   after = words[at + 1..].map(word => " {word}").join("")
-  Range { line, measure, low, high, chosen: low, before, after }
+  Range { line, measure, low, high, chosen: low, written: words[at], before, after }
 }
 
 fn nearest_steps(amount: F64, measure: Measure) -> Int {
@@ -60,6 +61,7 @@ pub fn Range.at(self, chosen: Int) -> Range {
 // Only the choice may differ.
 pub spec fn Range.is_choice_from(self, given: Range) -> Bool {
   (@line, @measure, @low, @high) == (given.line, given.measure, given.low, given.high)
+    and @written == given.written
     and @before == given.before
     and @after == given.after
 }
@@ -68,5 +70,14 @@ pub fn Range.amount(self) -> Amount {
   Amount.of(@measure.amount(@chosen)) else panic("a choice is from 0.01 to 1,000,000")
 }
 
-// The line of the drum file, with the choice put in.
-pub fn Range.chosen_line(self) -> Text { "{@before}{@amount().to_fixed(@measure.places)}{@after}" }
+pub fn Range.chosen_word(self) -> Text { @amount().to_fixed(@measure.places) }
+
+// The words of its line in the drum file, with the choice put in.
+pub fn Range.chosen_line(self) -> Text { "{@before}{@chosen_word()}{@after}" }
+
+// Its line as it was written, with the choice put in. The words before a range are a keyword and
+// numbers, so any other match is later, in a comment.
+pub fn Range.fill_in(self, line: Str) -> Text {
+  (head, some(tail)) = line.cut_text(@written) else panic("a range is on its own line")
+  "{head}{@chosen_word()}{tail}"
+}
