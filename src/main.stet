@@ -30,7 +30,7 @@ type Aims = List<Aim>
 // Finds the vibration patterns of a drumhead, and where sand would gather on it.
 data Options {
   drum: cli.File,
-  out: cli.File?,        // where to save the picture, as SVG
+  out: cli.File?,        // where to save the SVG. With ranges, X.svg also gives X.tuned.drum
   sound: cli.File?,      // where to save a tap on the driving spot, as WAV
   pitches: List<Pitch>,  // a pitch to drive it at: 440 (Hz), A4, or 1.59x the lowest
   aims: Aims,            // a pitch that pattern N should have: 1=D4, 1=294 or 2=1.5x
@@ -91,6 +91,22 @@ fn save(path: Path, contents: [u8], drum_file: Path) {
   io.save_or_print(path, add => add(contents)) catch e { fail Failure.write_failed("{e}") }
 }
 
+// Where the tuned drum goes, if it's kept: beside a picture whose name ends in .svg.
+fn tuned_path(out: cli.File?, described: Drum) -> Path? {
+  picture_file = try out
+  name = file_name(picture_file)
+  if described.ranges().is_empty() or not name.lower_ascii().ends_with(".svg") { return none }
+
+  // Nobody typed this name, so it goes in as data, and a save won't follow a link there.
+  stem = name[..name.size - ".svg".size]
+  path: Path = "{picture_file.setting().parent_folder()}/{stem}.tuned.drum"
+  path
+}
+
+fn file_name(file: cli.File) -> Str {
+  file.text().split('/').last() else panic("a split has at least one part")
+}
+
 fn run(options: Options) {
   // What's studied is the drum that was read, changed only by a choice from each of its ranges. It
   // has the patterns, grid, pitches and aims that were asked for.
@@ -121,15 +137,26 @@ fn run(options: Options) {
     })
   }
 
+  tuned_file = tuned_path(options.out, described)
   if options.out is some(out) {
     plates = study.pour(options.grains, options.seed)
-    title = options.drum.text().split('/').last() else panic("a split has at least one part")
-    save(out.path(), picture.svg(study, plates, title), options.drum.path())
+    save(out.path(), picture.svg(study, plates, file_name(options.drum)), options.drum.path())
+    if tuned_file is some(path) {
+      if is_same_file(out.path(), path) {
+        fail Failure.refused("the tuned drum would replace the picture")
+      }
+
+      save(path, study.drum.tuned_text(), options.drum.path())
+    }
   }
 
   if options.sound is some(file) {
     if options.out is some(out) and is_same_file(out.path(), file.path()) {
       fail Failure.refused("the sound would replace the picture")
+    }
+
+    if tuned_file is some(path) and is_same_file(path, file.path()) {
+      fail Failure.refused("the sound would replace the tuned drum")
     }
 
     wav = sound.wav(study.spectrum.patterns) catch _ {

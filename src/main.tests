@@ -374,7 +374,7 @@ fn refusal(exit_code: Int, lines: Str, options: Str) -> Text {
   write_file("head.drum", lines.replace("; ", "\n"))
   result = run_command("head.drum -o sand.svg --sound tap.wav {options}")
   expect result.exit_code == exit_code and result.stdout == ""
-  expect read_file_bytes("sand.svg") is none and read_file_bytes("tap.wav") is none
+  expect ["sand.svg", "sand.tuned.drum", "tap.wav"].all(name => read_file_bytes(name) is none)
   result.stderr
 }
 
@@ -557,7 +557,7 @@ fn sand_and_sound() -> (List<Text>, List<u8>) {
   (sand, read_file_bytes("tap.wav") else panic("it was saved"))
 }
 
-test "the chosen lines, copied into the file, give the same misses, tables, sand and sound"
+test "the saved drum, or the chosen lines copied by hand, give the same misses, tables, sand and sound"
     with scenarios {
   with_tool(() => {
     (lines, aims) = each(
@@ -574,11 +574,10 @@ test "the chosen lines, copied into the file, give the same misses, tables, sand
         "--aim 4=A5 --aim 1=D4 --aim 2=1.6x --aim 3=2x",
       ),
     )
-    command =
-      "head.drum {aims} -n 4 --grid 400 --grains 30 -p 1.2x -p 1x -o sand.svg --sound tap.wav"
+    options = "{aims} -n 4 --grid 400 --grains 30 -p 1.2x -p 1x -o sand.svg --sound tap.wav"
     var file = lines.split_text("; ").map(line => copy line)
     write_file("head.drum", file.join("\n"))
-    tuned = run_command(command)
+    tuned = run_command("head.drum {options}")
     expect tuned.exit_code == 0 and read_file("head.drum") == file.join("\n")
     (made, ranges) = (sand_and_sound(), file.count(line => line.contains("..")))
     for chosen in tuned.stdout.lines()[..ranges] {
@@ -587,7 +586,204 @@ test "the chosen lines, copied into the file, give the same misses, tables, sand
     }
 
     write_file("head.drum", file.join("\n"))
-    expect run_command(command).stdout.lines() == tuned.stdout.lines()[ranges..]
-    expect sand_and_sound() == made and made.0.size == 2
+    for name in ["head.drum", "sand.tuned.drum"] {
+      for output in ["sand.svg", "tap.wav"] { write_file(output, "old") }
+      expect run_command("{name} {options}").stdout.lines() == tuned.stdout.lines()[ranges..]
+      expect sand_and_sound() == made and made.0.size == 2
+    }
   })
+}
+
+// Runs a command that has to succeed, and print these lines and then the rest.
+fn expect_output(command: Str, chosen: Str, rest: Str) {
+  expect run_command(command) == CommandResult { exit_code: 0, stdout: "{chosen}{rest}" }
+}
+
+fn tom(tension: Str) -> Text {
+  "# A tom\ncircle 356\n\ntension   {tension}  # the hoop takes 1000..5000\ndrive 90 0\n"
+}
+
+test "the tuned drum is saved beside its picture, and the next tuning replaces it" with scenarios {
+  with_tool(() => {
+    write_file("head.drum", tom("1000..5000"))
+    met = """
+      pattern 1 at A3: +0 cents, met
+
+      pattern  ratio     Hz  regions  at the drive
+            1  1.000  220.0        1  moves
+            2  1.593  350.5        2  moves
+            3  1.593  350.5        2  still         same pitch as 2
+
+      driven at Hz  ratio  strongest patterns
+             220.0  1.000  1 (100%)
+             350.5  1.593  2 (100%)
+
+      """
+    expect_output("head.drum --aim 1=A3 -n 3 -o sand.svg", "line 4: tension 2722\n", met)
+    expect read_file("sand.tuned.drum") == tom("2722")
+    expect_output("sand.tuned.drum --aim 1=A3 -n 3", "", met)
+
+    missed = """
+      pattern 1 at Bb3: -53 cents, missed
+      pattern 2 at F4: +53 cents, missed
+
+      pattern  ratio     Hz  regions  at the drive
+            1  1.000  226.0        1  moves
+            2  1.593  360.1        2  moves
+            3  1.593  360.1        2  still         same pitch as 2
+
+      driven at Hz  ratio  strongest patterns
+             226.0  1.000  1 (100%)
+             360.1  1.593  2 (100%)
+
+      """
+    options = "--aim 1=Bb3 --aim 2=F4 -n 3"
+    expect_output("head.drum {options} -o sand.svg", "line 4: tension 2873\n", missed)
+    expect read_file("sand.tuned.drum") == tom("2873")
+    expect_output("sand.tuned.drum {options}", "", missed)
+  })
+}
+
+fn oval(grams: Str, tension: Str) -> Text {
+  "ellipse 400 280\r\nweight 0 0\t{grams} 120 # paste\r\ndrive 130 -50\r\ntension {tension}"
+}
+
+test "the tuned drum goes in the picture's folder, and keeps its line endings" with scenarios {
+  with_tool(() => {
+    write_file("head.drum", oval("0..10", "1000..5000"))
+    write_file("out/notes.txt", "Pictures go here.\n")
+    tables = """
+      pattern 1 at G3: +0 cents, met
+      pattern 2 at E4: +0 cents, met
+
+      pattern  ratio     Hz  regions  at the drive
+            1  1.000  196.0        1  moves
+            2  1.682  329.6        2  moves
+            3  1.889  370.3        2  moves
+
+      driven at Hz  ratio  strongest patterns
+             196.0  1.000  1 (100%)
+             329.6  1.682  2 (100%)
+             370.3  1.889  3 (99%)
+
+      """
+    options = "--aim 1=G3 --aim 2=E4 -n 3 --grid 2500"
+    chosen = "line 2: weight 0 0 3.96 120\nline 4: tension 2864\n"
+    expect_output("head.drum {options} -o out/oval.2.SVG", chosen, tables)
+    expect read_file("out/oval.2.tuned.drum") == oval("3.96", "2864")
+    expect_output("out/oval.2.tuned.drum {options}", "", tables)
+  })
+}
+
+test "a drum with no range isn't saved" with scenarios {
+  with_tool(() => {
+    write_file("head.drum", "circle 356\ndrive 90 0\n")
+    expect_output(
+      "head.drum --aim 1=A3 -n 3 -o sand.svg",
+      "",
+      """
+        pattern 1 at A3: +84 cents, missed
+
+        pattern  ratio     Hz  regions  at the drive
+              1  1.000  231.0        1  moves
+              2  1.593  368.0        2  moves
+              3  1.593  368.0        2  still         same pitch as 2
+
+        driven at Hz  ratio  strongest patterns
+               231.0  1.000  1 (100%)
+               368.0  1.593  2 (100%)
+
+        """,
+    )
+    expect run_command("sand.tuned.drum")
+      == failure(2, "\"sand.tuned.drum\": no such file or folder")
+  })
+}
+
+// The aim is out of reach, so the tension is the range's highest.
+const quick_tuning = "--aim 1=A5 -n 1 --grid 300 --grains 5"
+
+fn with_tom(scene: fn()) {
+  with_tool(() => {
+    write_file("head.drum", tom("1000..5000"))
+    scene()
+  })
+}
+
+test "only the picture's last ending is replaced" with scenarios {
+  with_tom(() => {
+    stem = each("", ".", "Sand.svg", "é.png", "in.svg/", "in.svg/../a b")
+    write_file("in.svg/notes.txt", "")
+    expect run_command("head.drum {quick_tuning} -o '{stem}.sVg'").exit_code == 0
+    expect read_file("{stem}.tuned.drum") == tom("5000")
+  })
+}
+
+test "without a range and a picture that ends in .svg, an earlier tuned drum is left alone"
+    with scenarios {
+  with_tom(() => {
+    write_file("sand.tuned.drum", "old")
+    command = each(
+      "round -o sand.svg",
+      "head.drum",
+      "head.drum --sound sand.svg",
+      "head.drum -o {each("sand", "sand.gif", "sand_svg", "sand.svgz", "sand.svg.txt", "svg")}",
+    )
+    expect run_command("{command} {quick_tuning}").exit_code == 0
+    expect read_file("sand.tuned.drum") == "old"
+  })
+}
+
+test "a drum is saved even if its aim is unsure, or its sound is refused" with scenarios {
+  with_tool(() => {
+    write_file("magnet", "circle 356\nweight 0 0 0..4 5\ndrive 90 0\n")
+    expect run_command("magnet --aim 1=50 -n 1 --grid 300 -o sand.svg").stdout.contains("unsure")
+    expect read_file("sand.tuned.drum") == "circle 356\nweight 0 0 4.00 5\ndrive 90 0\n"
+
+    write_file("edge", "rectangle 400 400\ndrive 199.99 199.99\ntension 9..9")
+    expect run_command("edge {quick_tuning} -o sand.svg --sound tap.wav").exit_code == 1
+    expect read_file("sand.tuned.drum") == "rectangle 400 400\ndrive 199.99 199.99\ntension 9"
+  })
+}
+
+test "the tuned drum never replaces the drum file, and the sound never replaces it" with scenarios {
+  with_tom(() => {
+    expect run_command("head.drum {quick_tuning} -o sand.svg --sound ./sand.tuned.drum")
+      == failure(1, "the sound would replace the tuned drum")
+    expect read_file("sand.tuned.drum") == tom("5000")
+
+    write_file("sand.tuned.drum", tom("1000..5000"))
+    expect run_command("sand.tuned.drum {quick_tuning} -o sand.svg")
+      == failure(1, "an output would replace the drum file")
+    expect read_file("sand.tuned.drum") == tom("1000..5000")
+  })
+}
+
+test "if the tuned drum can't be saved the run fails, and if the picture can't it isn't tried"
+    with scenarios {
+  with_tom(() => {
+    write_file("sand.tuned.drum/notes.txt", "")
+    expect run_command("head.drum {quick_tuning} -o sand.svg --sound tap.wav")
+      == failure(3, "\"./sand.tuned.drum\": it's a folder")
+    expect read_file("sand.svg") is not none and read_file_bytes("tap.wav") is none
+
+    write_file("other.svg/notes.txt", "")
+    expect run_command("head.drum {quick_tuning} -o other.svg")
+      == failure(3, "\"other.svg\": it's a folder")
+    expect read_file("other.tuned.drum") is none
+  })
+}
+
+// The picture is saved first, so here it's already the new one.
+test "whatever fails, the tuned drum is the old one or the new one" with scenarios {
+  with_tom(() => {
+    command = "head.drum {quick_tuning} -o sand.svg"
+    expect run_command(command).exit_code == 0
+    write_file("sand.tuned.drum", "old")
+    check_all_or_nothing(command)
+  })
+}
+
+test "the help mentions the tuned drum" with scenarios {
+  with_tool(() => { expect run_command("--help").stdout.contains("X.tuned.drum") })
 }

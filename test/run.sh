@@ -50,6 +50,37 @@ for name in soft hard here/round.drum "$PWD/round.drum"; do
 done
 cmp round.drum original
 
+# The tuned drum goes beside its picture, even outside the working folder, and only beside a .svg.
+printf 'circle 356\ndrive 0 0\ntension 1..9\n' | tee open.drum > original
+tuning='--aim 1=A3 -n 1 --grid 300'
+mkdir work pictures
+for name in ../pictures/a.svg "$PWD/pictures/b.SVG" ../pictures/c ../pictures/d.svgz ../pictures/e_svg
+do
+  (cd work && "$PROGRAM" ../open.drum $tuning -o "$name" > ../out)
+done
+[ "$(LC_ALL=C ls -A pictures | tr '\n' ' ')" = 'a.svg a.tuned.drum b.SVG b.tuned.drum c d.svgz e_svg ' ]
+[ -z "$(ls -A work)" ]
+
+# A drum that comes down a pipe can only be read once.
+cat open.drum | "$PROGRAM" /dev/stdin $tuning -o piped.svg > out
+printf 'circle 356\ndrive 0 0\ntension 9\n' | cmp - piped.tuned.drum
+
+# No link lets the tuned drum replace the drum file, the picture or any other file.
+ln -s open.drum soft.tuned.drum
+ln open.drum hard.tuned.drum
+for name in soft hard; do
+  expect_exit 1 "$PROGRAM" open.drum $tuning -o $name.svg
+  expect_text err 'would replace the drum file'
+done
+cmp open.drum original
+ln -s linked.tuned.drum linked.svg
+expect_exit 1 "$PROGRAM" open.drum $tuning -o linked.svg
+expect_text err 'would replace the picture'
+expect_text linked.svg '<svg '
+ln -s original planted.tuned.drum
+expect_exit 3 "$PROGRAM" open.drum $tuning -o planted.svg
+cmp open.drum original
+
 for example in "$(dirname "$0")"/../examples/*.drum; do
   expect_exit 0 "$PROGRAM" "$example" -o sand.svg
   expect_text sand.svg 'class="sand"'

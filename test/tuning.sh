@@ -21,9 +21,10 @@ pattern 9 at D6: +5 cents, met
 
 END
 
-# With the chosen lines copied in, all else is the same. The drawings only move up the page.
-sed 's/3300/3524/; s/2\.6/3.43/; s/1\.6/0.78/' "$tabla" > chosen/tabla.drum
-"$PROGRAM" chosen/tabla.drum $aims -o chosen/sand.svg --sound chosen/tap.wav > chosen/out
+# The saved drum has the chosen lines, and with them all else is the same. The drawings only move up
+# the page.
+sed 's/3300/3524/; s/2\.6/3.43/; s/1\.6/0.78/' "$tabla" | cmp - open/sand.tuned.drum
+"$PROGRAM" open/sand.tuned.drum $aims -o chosen/sand.svg --sound chosen/tap.wav > chosen/out
 tail -n +4 open/out | diff - chosen/out
 cmp open/tap.wav chosen/tap.wav
 for run in open chosen; do grep '<path' $run/sand.svg > $run/paths; done
