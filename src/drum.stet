@@ -57,9 +57,24 @@ pub fn Drum.paste_ranges(self) -> List<Range> { @weights.filter_map(patch => pat
 // The file's text, with each range replaced by its choice.
 pub fn Drum.tuned_text(self) -> Text {
   // Unlike `lines`, this keeps each CR, a byte order mark, and the way that the last line ends.
-  var lines = @source.split('\n').map(line => copy line)
-  for range in @ranges() { lines[range.line - 1] = range.fill_in(lines[range.line - 1]) }
-  lines.join("\n")
+  with_choices(@source.split('\n').list(), @ranges()).join("\n")
+}
+
+fn with_choices(lines: [Str], ranges: [Range]) -> List<Text> {
+  // A line with no range stays as it is, and a line with one changes only there.
+  claim result.size == lines.size
+  claim every i, line in lines {
+    if ranges.all(range => range.line != i + 1) {
+      result[i] == line
+    } else {
+      any range in ranges { range.line == i + 1 and range.is_filled_in(result[i], line) }
+    }
+  }
+
+  List.filled_by(lines.size, i => match ranges.first_where(range => range.line == i + 1) {
+    some(range) => range.fill_in(lines[i])
+    none => copy lines[i]
+  })
 }
 
 // `choose` gives a number of steps within each range.
@@ -142,6 +157,8 @@ type Draft {
 }
 
 pub fn parse(text: Str) -> Drum {
+  claim if succeeds { result.source == text }
+
   var draft = Draft {}
   for index, line in text.trim_prefix("\u{feff}").lines() {
     words = line.cut('#').0.words().list()

@@ -63,6 +63,9 @@ claim before io.save_or_print(out, _) {
   }
 }
 
+// Every save goes through `save`, so that `run` can say where they all go.
+claim never uses files except [io.read_text, io.is_same_file, save]
+
 fn read_drum(file: cli.File) -> Drum {
   text = io.read_text(file.path()) catch e { fail Failure.read_failed("{e}") }
   drum.parse(text) catch e {
@@ -84,6 +87,8 @@ fn is_same_file(first: Path, second: Path) -> Bool {
 }
 
 fn save(path: Path, contents: [u8], drum_file: Path) {
+  claim before io.save_or_print(out, _) { identical(out, path) }
+
   if is_same_file(drum_file, path) {
     fail Failure.refused("an output would replace the drum file")
   }
@@ -92,10 +97,10 @@ fn save(path: Path, contents: [u8], drum_file: Path) {
 }
 
 // Where the tuned drum goes, if it's kept: beside a picture whose name ends in .svg.
-fn tuned_path(out: cli.File?, described: Drum) -> Path? {
+fn tuned_path(out: cli.File?, tuned: Drum) -> Path? {
   picture_file = try out
   name = file_name(picture_file)
-  if described.ranges().is_empty() or not name.lower_ascii().ends_with(".svg") { return none }
+  if tuned.ranges().is_empty() or not name.lower_ascii().ends_with(".svg") { return none }
 
   // Nobody typed this name, so it goes in as data, and a save won't follow a link there.
   stem = name[..name.size - ".svg".size]
@@ -105,6 +110,10 @@ fn tuned_path(out: cli.File?, described: Drum) -> Path? {
 
 fn file_name(file: cli.File) -> Str {
   file.text().split('/').last() else panic("a split has at least one part")
+}
+
+spec fn is_named(path: Path, option: cli.File?) -> Bool {
+  option is some(file) and identical(path, file.path())
 }
 
 fn run(options: Options) {
@@ -122,6 +131,16 @@ fn run(options: Options) {
   claim before picture.svg(drawn, plates, _) { drawn.is_poured(plates, options.grains) }
   claim before Study.pour(_, _, seed) { seed == options.seed }
 
+  // It saves only to the two files that were named, and the studied drum's text beside the picture.
+  claim before save(path, contents, _) {
+    is_named(path, options.out)
+      or is_named(path, options.sound)
+      or any Study.new(_, _, _, _, _) returned made {
+        identical(tuned_path(options.out, made.drum), path)
+          and contents == made.drum.tuned_text().bytes
+      }
+  }
+
   described = read_drum(options.drum)
   if tuning.objection(described, options.aims, options.patterns) is some(message) {
     fail Failure.refused(message)
@@ -137,7 +156,7 @@ fn run(options: Options) {
     })
   }
 
-  tuned_file = tuned_path(options.out, described)
+  tuned_file = tuned_path(options.out, study.drum)
   if options.out is some(out) {
     plates = study.pour(options.grains, options.seed)
     save(out.path(), picture.svg(study, plates, file_name(options.drum)), options.drum.path())

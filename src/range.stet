@@ -78,6 +78,15 @@ pub fn Range.chosen_line(self) -> Text { "{@before}{@chosen_word()}{@after}" }
 // Its line as it was written, with the choice put in. The words before a range are a keyword and
 // numbers, so any other match is later, in a comment.
 pub fn Range.fill_in(self, line: Str) -> Text {
+  claim @is_filled_in(result, line)
+
   (head, some(tail)) = line.cut_text(@written) else panic("a range is on its own line")
   "{head}{@chosen_word()}{tail}"
+}
+
+// All before the range and all after it stays, with just the choice between them.
+pub spec fn Range.is_filled_in(self, line: Str, given: Str) -> Bool {
+  given.cut_text(@written) is (head, some(tail))
+    and given == head + @written + tail
+    and line == head + @chosen_word() + tail
 }
