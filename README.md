@@ -27,7 +27,7 @@ Every run prints the natural patterns, and then what's blended at each pitch:
 
 | Option | What it does |
 |-|-|
-| `-o FILE` | Saves an SVG of the sand at each pitch, with a drawing of each pattern below. A name that ends in `.ppm`, `.png`, `.jpg`, `.jpeg` or `.pdf`, in either case, is a wrong option, and nothing is written. |
+| `-o FILE` | Saves an SVG of the sand at each pitch, with a drawing of each pattern below. A name that ends in `.ppm`, `.png`, `.jpg`, `.jpeg` or `.pdf`, in either case, is a wrong option, and nothing is written. If the drum has a range, `-o X.svg` also saves the tuned drum as `X.tuned.drum`. |
 | `--sound FILE` | Saves a WAV of a tap on the driving spot. |
 | `-p PITCH` | Drives the skin at `440` Hz, at a note such as `F#3`, or at `1.59x` its lowest pitch. Repeat it for more. Without it, you get each listed pitch that the drive can sound. |
 | `--aim N=PITCH` | Asks that pattern N have that pitch: `1=D4`, `1=294` or `2=1.5x`. Repeat it for more. See [Tuning](#tuning). |
@@ -86,9 +86,14 @@ It takes about 3 seconds on four cores:
           2  1.850   588.2        2  moves
     ...
 
-The tables, sand and sound are the tuned drum's, and the picture has those first lines too. Copy the
-chosen lines into your file to get the same again. Patterns' numbers and ratios, for `-p` too, go by
-the tuned drum's table.
+The tables, sand and sound are the tuned drum's, and the picture has those first lines too. Patterns'
+numbers and ratios, for `-p` too, go by the tuned drum's table.
+
+If the picture's name ends in `.svg`, in either case, the tuned drum is saved beside it, whatever the
+misses: `-o out/tabla.svg` also gives `out/tabla.tuned.drum`, in place of any earlier one. It's your
+file's text with each range replaced by its choice, so your comments and spacing stay. Run it with the
+same options to get the same again. Your drum file is never written over, so if you put a range back
+into `tabla.tuned.drum`, give the picture another name.
 
 A miss is in cents, and positive when the drum is sharp. An aim is `unsure` if its pattern is warned
 of, else `met` if the printed miss is 5 or less either way, else `missed`. All three exit with 0. With
@@ -144,6 +149,11 @@ times that takes a minute or more.
 - Before each save, the system has said that the output and the drum file aren't one file, and the
   program changes files in no other way. This doesn't cover another program that swaps them between
   the question and the save.
+- Nothing is saved but to the files after `-o` and `--sound`, and to the tuned drum's, which gets the
+  text of the drum that's studied. Working out that file's name, and when there is one, are only tested.
+- In that text, a line with no range is as you wrote it. In a line with one, the range gives way to
+  its choice, and all before and after it stays. Splitting the file into lines and joining them,
+  finding the ranges, and writing a choice's digits are only tested.
 - A tap has 3 seconds of samples, and is refused just if no driven pattern is below 22,050 Hz.
 - Tuning changes only the amounts that had a range, and the drum that's studied is the tuned one.
 - Each aim gets its own verdict, in your order, from the pitches in the table. It's `unsure` just if
@@ -172,7 +182,8 @@ tested. So is that the outline is the one that your file describes.
   with paste of many sizes, on many grids.
 - The tuning's promise, on random drums and aims. On small ranges and grids, the choice is also
   compared with trying every one.
-- That the chosen lines, copied into the file, give the same misses, tables, sand and sound.
+- That the saved drum, or the chosen lines copied into the file, give the same misses, tables, sand
+  and sound.
 - The counts of regions, the blends, that sand gathers on its own pitch's still lines, and that each
   seed pours it another way.
 - The picture: that it's upright and to scale, with the right captions, shapes and dimming, that it
@@ -180,4 +191,5 @@ tested. So is that the outline is the one that your file describes.
   installed, a script also checks that every grain shows in it, at its own place.
 - The sound: each pattern's pitch, how loud it is, and how it fades.
 - That a picture's name is refused just if it ends as a PPM's, PNG's, JPEG's or PDF's does.
-- That a link doesn't hide the drum file from its check, and that a run never leaves half a picture.
+- That a link doesn't hide the drum file from its check, that no output replaces another, and that a
+  run never leaves half a picture or half a tuned drum.
