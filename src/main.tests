@@ -701,7 +701,7 @@ test "a drum with no range isn't saved" with scenarios {
 }
 
 // The aim is out of reach, so the tension is the range's highest.
-const quick_tuning = "--aim 1=A5 -n 1 --grid 300 --grains 5"
+const quick_tuning = "--aim 1=A5 -n 1 --grid 150 --grains 5"
 
 fn with_tom(scene: fn()) {
   with_tool(() => {
