@@ -134,42 +134,46 @@ Huge weights slow the solver: one of 10,000 times the skin's mass takes about 20
 times that takes a minute or more.
 
 **Proved**
-- A blend's list of patterns has none that is motionless at the driving spot, and has every other
-  that was solved for, once. Its motion is worked out from those moving patterns alone. The table's
-  entries call just the motionless ones still. Measuring the motion at the spot, and the arithmetic
-  of the sum, are only tested.
-- Each pitch that you ask for gets its own blend, in your order, and sand that's settled by that
-  blend. Reading the pitch, and choosing pitches when you give none, are only tested.
-- The sand that goes to be drawn has as many grains for each pitch as `--grains` says, was poured
-  with your `--seed`, and is all inside the outline. Inside means off the rim, with an odd number of
-  its edges to the right. Writing the grains into the SVG is only tested.
-- The driving spot and each weight's center are inside the outline. No weight is nearer the rim than
-  its radius, and no two edges meet unless they're neighbors. Measuring that distance, and telling
-  whether two edges meet, are only tested.
-- Before each save, the system has said that the output and the drum file aren't one file, and the
-  program changes files in no other way. This doesn't cover another program that swaps them between
-  the question and the save.
-- Nothing is saved but to the files after `-o` and `--sound`, and to the tuned drum's, which gets the
-  text of the drum that's studied. Working out that file's name, and when there is one, are only tested.
-- In that text, a line with no range is as you wrote it. In a line with one, the range gives way to
-  its choice, and all before and after it stays. Splitting the file into lines and joining them,
-  finding the ranges, and writing a choice's digits are only tested.
-- A tap has 3 seconds of samples, and is refused just if no driven pattern is below 22,050 Hz.
-- Tuning changes only the amounts that had a range, and the drum that's studied is the tuned one.
-- Each aim gets its own verdict, in your order, from the pitches in the table. It's `unsure` just if
-  its pattern's entry is marked for the warning, and `met` just if it isn't and the rounded miss is 5
-  or less either way. Reading the aim, working out the cents and printing them are only tested.
 
-These are about runs that finish. That a run does finish, without a panic or a wrong refusal, is only
-tested. So is that the outline is the one that your file describes.
+These rules hold for the drum as it was read, and for the answers before they're written out, in a run
+that finishes. Reading your drum file and options, writing the tables, the SVG and the WAV, and
+finishing without a panic or a wrong refusal are only tested.
+
+- A blend leaves out every pattern that is motionless at the driving spot, and uses every other that
+  was solved for, once. The table calls just the motionless ones still. Motionless means under 1% of
+  the pattern's greatest motion. Measuring that motion, and adding up the blend, are only tested.
+- Each pitch that you ask for gets its own blend and its own sand, in your order. Turning a note or a
+  ratio into Hz, and choosing pitches when you give none, are only tested.
+- Each pitch gets as many grains as `--grains` says, poured with your `--seed`. Every grain is inside
+  the outline, and none is on the rim.
+- The driving spot and each weight's center are inside the outline. No weight hangs over the rim, and
+  no two edges of the outline meet unless they're neighbors. Measuring the distance to the rim, and
+  telling whether two edges meet, are only tested.
+- No save goes to your drum file: before each one, the system has said that the two aren't one file.
+  This doesn't protect a file that you pipe in, or one that another program swaps just before the save.
+- No file is changed but the tuned drum and those that you name after `-o` and `--sound`. Working out
+  the tuned drum's name, and that it's saved just when it should be, are only tested.
+- In the tuned drum's text, a line with no range is unchanged. In a line with one, only the range is
+  replaced, by its choice. Splitting the text into lines and joining them, finding the ranges, and
+  writing a choice's digits are only tested.
+- A tap has 3 seconds of samples. It's refused as having no sound just when no pattern that moves at
+  the driving spot is below 22,050 Hz.
+- The results are for your drum, with one choice from each range and nothing else changed. How good
+  the choice is, and that it's the one that the search found, are only tested.
+- Each aim gets its own verdict, in your order. It's `unsure` just when its pattern is warned of, and
+  `met` just when it isn't and the rounded miss is 5 cents or less either way. Working out the cents,
+  and which patterns to warn of, are only tested. The miss goes by the pitches in the table, so it
+  leaves out the grid's error: an aim that's `met` can be `missed` on a finer `--grid`.
 
 **Checked on every run**
-- The solver's patterns go from the lowest pitch upward, and none repeats another, even upside down.
-  It's proved that this check can't be skipped, and that the table's entries are the first of those
-  patterns, each once and in order. That the check knows a repeat when it sees one, and printing the
-  entries, are only tested.
-- Each chosen amount is one of its range's choices, and it's proved that this check can't be skipped.
-  Working out the choices from the ends that you wrote is only tested.
+
+It's proved that neither check can be skipped.
+
+- Patterns go from the lowest pitch upward, and none repeats another, even upside down. It's proved
+  that the table lists the first of them, each once and in order. That the check knows a repeat when
+  it sees one is only tested.
+- Each chosen amount is one of its range's choices. Working out the choices from the ends that you
+  wrote is only tested.
 
 **Only tested**
 - The pitches: against theory for circles, rectangles, a heavy weight and the tabla's two layers,
@@ -184,8 +188,8 @@ tested. So is that the outline is the one that your file describes.
   compared with trying every one.
 - That the saved drum, or the chosen lines copied into the file, give the same misses, tables, sand
   and sound.
-- The counts of regions, the blends, that sand gathers on its own pitch's still lines, and that each
-  seed pours it another way.
+- The ratios, the counts of regions, the blends, that sand gathers on its own pitch's still lines, and
+  that each seed pours it another way.
 - The picture: that it's upright and to scale, with the right captions, shapes and dimming, that it
   warns just when the table does, and that the tuning's lines are clear of all else. Where Chromium is
   installed, a script also checks that every grain shows in it, at its own place.
