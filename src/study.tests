@@ -142,3 +142,31 @@ test "whatever the paste, grid and count, just the rings of a centered drum move
 test "just the rings of a centered drum move, as more paste takes one past another pattern" {
   expect_just_rings_to_move(17.0 + 0.25 * F64(each(0..=20)), 214.0, each(5, 14), 1000)
 }
+
+// How widely the skin swings at each of these places, at the study's first pitch.
+fn swings(study: Study, places: [Point]) -> List<F64> {
+  places.map(at => study.blends[0].swing(study.spectrum.grid, at))
+}
+
+// The crossings are those of a round skin's exact motion.
+test "between natural pitches, the still lines cross the x axis where theory has them" {
+  (pitch, crossings) = each(("2.45x", [-44, 35, 56, 111][..]), ("2.8x", [-56, 12, 98][..]))
+  study = Study(drum_of("circle 356; drive 90 0"), 12, 10_000, pitches(pitch))
+  along = swings(study, List.filled_by(351, i => mm(i - 175, 0)))
+  dips = List
+    .filled_by(349, i => i + 1)
+    .filter(i => along[i] < min(along[i - 1], along[i + 1]) and along[i] < 0.04)
+  expect dips.size == crossings.size
+  for i, x in crossings { expect (dips[i] - 175 - x).abs() <= 2 }
+}
+
+test "below the lowest pitch, the sand makes no bands" {
+  study = Study(drum_of("circle 356; drive 165 0"), 12, 10_000, pitches("0.5x"))
+  along = swings(study, List.filled_by(340, i => mm(i - 177, 0)))
+  expect along.is_sorted()
+
+  // So the sand thins out toward the drive.
+  grains = study.pour(9000, 1)[0].grains.filter(at => at.y.abs() < 50_000)
+  counts = [-130, -85, -40, 5, 50].map(x => grains.count(at => (at.x - 1000 * x).abs() < 20_000))
+  expect counts.reversed().is_sorted()
+}
