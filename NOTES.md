@@ -5,13 +5,18 @@
   `tabla.tuned.drum`, and run it with `-o tabla.svg`. Rule 6 is taken to come first: the picture is
   saved, your file is left alone, and the run is refused with exit code 1.
 
+- **Should a pattern that barely moves at the driving spot stay out of the sand?** Rules 3 and 5 clash
+  for a drive within a millimeter or two of the rim, where even the lowest pattern has under 1% of its
+  motion. Rule 3 comes first, as the ticket says, so there the sand can still show a false line.
+
 ## Rules that must always hold
 1. Patterns are listed from the lowest pitch upward.
 2. No pattern is listed twice. Independent patterns at one pitch are different, and both are listed.
 3. A pattern that is motionless at the driving spot is left out of the blend, and one that really
    moves there is never dropped. Motionless means under 1% of the pattern's greatest motion.
 4. Every grain of sand that I pour appears inside the outline.
-5. The pitches are those of my drum, with none skipped, and the sand lies where its skin is still.
+5. The pitches are those of my drum, with none skipped, and the sand lies where its skin is still, at
+   any pitch that I ask for.
 6. A run never writes over my drum file.
 7. The picture warns me exactly when the table does.
 8. If I copy the chosen lines into my drum file and run it again, I get the very same misses, tables,
@@ -31,10 +36,13 @@
 - A region is moving if it isn't motionless, by the same 1%. Two that are joined only by a bridge
   with under a tenth of the weaker one's motion count as two, as the sand shows them.
 - Half as many patterns again as are listed, and four more, are solved for and blended, with up to
-  five others at the same pitch as the last. So a blend may name one that isn't listed, and the sand
-  may shift with `-n`.
-- Every pitch is drawn as if the drive were turned up to the same widest swing. If the drive moves
-  no pattern, the sand stays as it was poured.
+  five others at the same pitch as the last. So a blend may name one that isn't listed.
+- The sand also gets all the patterns above the solved ones. They count together, each by its motion
+  at the driving spot, however slight, so rule 3 is about the solved ones. They have no part in the
+  printed shares or the sound.
+- Every pitch is drawn as if the drive were turned up to the same widest swing of the solved patterns,
+  so that the sharp peak at the driving spot doesn't blur the lines. If none of those moves there, it
+  goes by the whole motion. A drive within 1% of a grid step of the rim moves no higher pattern.
 - The skin's loss factor is 0.004, for both the blend and the sound. The sound lasts 3 seconds, and
   is refused if no driven pattern is below 22,050 Hz.
 - In the sound, a pattern is as loud as the square of its motion at the driving spot, over the mass

@@ -127,8 +127,10 @@ pattern that is motionless in theory over the 1% that counts as moving. That inc
 that's traced, but an `ellipse` of equal width and height counts as a `circle`. A finer `--grid`
 lessens the error.
 
-Between natural pitches, the lines of sand shift with `-n`, most of all near the driving spot, since
-more patterns are then blended.
+The sand follows the skin's whole motion at any pitch, with all the patterns above the solved ones, so
+you needn't raise `-n` for it. Only a solved pattern that's motionless at the driving spot is left out.
+The printed shares are those of the solved patterns. Sand lies wherever the skin moves too little to
+lift it, so a line is broad where the motion is weak, as it is far from the drive at a low pitch.
 
 Huge weights slow the solver: one of 10,000 times the skin's mass takes about 20 seconds, and ten
 times that takes a minute or more.
@@ -139,9 +141,10 @@ These rules hold for the drum as it was read, and for the answers before they're
 that finishes. Reading your drum file and options, writing the tables, the SVG and the WAV, and
 finishing without a panic or a wrong refusal are only tested.
 
-- A blend leaves out every pattern that is motionless at the driving spot, and uses every other that
-  was solved for, once. The table calls just the motionless ones still. Motionless means under 1% of
-  the pattern's greatest motion. Measuring that motion, and adding up the blend, are only tested.
+- Of the patterns that were solved for, a blend and its sand leave out every one that is motionless at
+  the driving spot, and use every other, once. The table calls just the motionless ones still.
+  Motionless means under 1% of the pattern's greatest motion. Measuring that motion, adding up the
+  blend, and that the higher patterns bring no motionless one back in, are only tested.
 - Each pitch that you ask for gets its own blend and its own sand, in your order. Turning a note or a
   ratio into Hz, and choosing pitches when you give none, are only tested.
 - Each pitch gets as many grains as `--grains` says, poured with your `--seed`. Every grain is inside
@@ -184,6 +187,8 @@ It's proved that neither check can be skipped.
   in its middle. Of several weights, the warning goes by the one that's heaviest for its size.
 - That just the rings of a centered `circle` move, and that none of them is dropped: against theory,
   with paste of many sizes, on many grids.
+- That the sand goes by the whole motion: against theory on a round drum, and on small grids against
+  a solution that uses no patterns, for random outlines, weights, drives and pitches.
 - The tuning's promise, on random drums and aims. On small ranges and grids, the choice is also
   compared with trying every one.
 - That the saved drum, or the chosen lines copied into the file, give the same misses, tables, sand

@@ -2,6 +2,7 @@
 // more the nearer its own pitch is, and the more it moves at the driving spot.
 import ./grid { Grid }
 import ./outline { Point }
+import ./solver { add_multiple }
 import ./spectrum { Pattern, Spectrum }
 
 // The loss factor of the skin. Without any, a blend at a natural pitch would be infinite.
@@ -10,13 +11,7 @@ pub const damping = 0.004
 // How much of a pattern moves in step with the drive, and how much a quarter of a cycle behind it.
 pub data Ingredient { index: Size, in_step: F64, behind: F64 }
 
-pub type Blend {
-  pub readonly hertz: F64,
-  pub readonly ingredients: List<Ingredient>,
-  // The motion of each node, scaled so that the widest swing is 1.
-  in_step: List<F64>,
-  behind: List<F64>,
-}
+pub type Blend { pub readonly hertz: F64, pub readonly ingredients: List<Ingredient> }
 
 // Its ingredients are the patterns that move at the driving spot, and each is there once.
 pub spec fn Blend.has_just_the_moving(self, patterns: [Pattern]) -> Bool {
@@ -39,16 +34,6 @@ pub fn Blend.new(spectrum: Spectrum, hertz: F64) -> Blend {
     }
   }
 
-  // The motion is worked out from the moving patterns alone, so no other can add to it.
-  claim identical(
-    (result.in_step, result.behind),
-    add_up(
-      spectrum.grid,
-      spectrum.patterns.filter(pattern => pattern.at_drive.abs() >= 0.01),
-      hertz,
-    ),
-  )
-
   var ingredients = List<Ingredient>()
   for index, pattern in spectrum.patterns {
     if pattern.is_driven() {
@@ -57,9 +42,7 @@ pub fn Blend.new(spectrum: Spectrum, hertz: F64) -> Blend {
     }
   }
 
-  moving = spectrum.patterns.filter(pattern => pattern.is_driven())
-  (in_step, behind) = add_up(spectrum.grid, moving, hertz)
-  Blend { hertz, ingredients, in_step, behind }
+  Blend { hertz, ingredients }
 }
 
 // The steady motion of a damped oscillator under a force at the driving spot.
@@ -68,27 +51,6 @@ fn response(pattern: Pattern, hertz: F64) -> (F64, F64) {
   stiffness = pattern.moving_mass * pattern.hertz.powi(2)
   scale = pattern.at_drive / stiffness / (detuning.powi(2) + damping.powi(2))
   (scale * detuning, scale * damping)
-}
-
-fn add_up(grid: Grid, patterns: [Pattern], hertz: F64) -> (List<F64>, List<F64>) {
-  var in_step = List.filled(grid.nodes.size, 0.0), behind = copy in_step
-  if patterns.is_empty() { return (in_step, behind) }
-  for pattern in patterns {
-    (part_in_step, part_behind) = response(pattern, hertz)
-    for node, motion in pattern.shape {
-      in_step[node] += part_in_step * motion
-      behind[node] += part_behind * motion
-    }
-  }
-
-  var widest = 0.0
-  for node in 0..in_step.size { widest = max(widest, in_step[node].hypot(behind[node])) }
-  (in_step.map(motion => motion / widest), behind.map(motion => motion / widest))
-}
-
-// How widely the skin swings at a point, from 0 to 1.
-pub fn Blend.swing(self, grid: Grid, at: Point) -> F64 {
-  grid.sample(@in_step, at).hypot(grid.sample(@behind, at))
 }
 
 // A pattern's part of a blend's energy of motion. Patterns are numbered from 1.
@@ -107,4 +69,60 @@ pub fn Blend.shares(self, spectrum: Spectrum) -> List<Share> {
       fraction: energies[i] / total,
     })
     .sorted_by(share => -share.fraction)
+}
+
+// The skin's whole motion at one pitch, node by node.
+pub type Sway { pub readonly hertz: F64, in_step: List<F64>, behind: List<F64> }
+
+// `stand_ins` are for the patterns above the solved ones.
+pub fn Sway.new(spectrum: Spectrum, stand_ins: [Pattern], hertz: F64) -> Sway {
+  // Of the solved patterns just the moving ones are used, so no other can add to the motion.
+  claim identical(
+    result,
+    add_up(
+      spectrum.grid,
+      spectrum.patterns.filter(pattern => pattern.at_drive.abs() >= 0.01),
+      stand_ins,
+      hertz,
+    ),
+  )
+
+  add_up(spectrum.grid, spectrum.patterns.filter(pattern => pattern.is_driven()), stand_ins, hertz)
+}
+
+fn add_up(grid: Grid, solved: [Pattern], higher: [Pattern], hertz: F64) -> Sway {
+  zeros = List.filled(grid.nodes.size, 0.0)
+  var sway = Sway { hertz, in_step: zeros, behind: zeros }
+
+  // The higher patterns make a sharp peak at the driving spot. Beside that, all else would look
+  // still, so the solved ones set the scale if they can.
+  sway.add(solved)
+  var widest = sway.widest()
+  sway.add(higher)
+  if widest == 0.0 { widest = sway.widest() }
+  if widest == 0.0 { return sway }
+  Sway {
+    hertz,
+    in_step: sway.in_step.map(motion => motion / widest),
+    behind: sway.behind.map(motion => motion / widest),
+  }
+}
+
+fn Sway.add(edit self, patterns: [Pattern]) {
+  for pattern in patterns {
+    (in_step, behind) = response(pattern, @hertz)
+    add_multiple(edit @in_step, in_step, pattern.shape)
+    add_multiple(edit @behind, behind, pattern.shape)
+  }
+}
+
+fn Sway.widest(self) -> F64 {
+  var widest = 0.0
+  for node in 0..@in_step.size { widest = max(widest, @in_step[node].hypot(@behind[node])) }
+  widest
+}
+
+// How widely the skin swings at a point. The widest is about 1, but for a peak at the driving spot.
+pub fn Sway.swing(self, grid: Grid, at: Point) -> F64 {
+  grid.sample(@in_step, at).hypot(grid.sample(@behind, at))
 }

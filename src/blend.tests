@@ -1,11 +1,12 @@
 import math { pi }
-import ./fixtures { mm, solve }
+import ./fixtures { drum_of, mm, solve }
 
 test "a round drum that's driven in the middle makes only rings, even at a seesaw's pitch" {
   found = solve("circle 400; drive 0 0", 8, 1500)
   blend = Blend(found, found.patterns[each(1, 3)].hertz)
   expect blend.ingredients.map(ingredient => ingredient.index) == [0, 5]
-  swings = [mm(100, 0), mm(0, -100), mm(-60, 80)].map(at => blend.swing(found.grid, at))
+  sway = Sway(found, [], blend.hertz)
+  swings = [mm(100, 0), mm(0, -100), mm(-60, 80)].map(at => sway.swing(found.grid, at))
   expect swings.all(swing => swing.is_near(swings[0], 0.01))
 }
 
@@ -14,7 +15,7 @@ test "a pattern that barely moves at the driving spot adds nothing, even at its 
   without_it = solve("rectangle 400 270; drive 0.4 0", 1, 300)
   expect 0.001 < with_it.patterns[1].at_drive.abs() < 0.01
   hertz = with_it.patterns[1].hertz
-  (actual, expected) = (Blend(with_it, hertz), Blend(without_it, hertz))
+  (actual, expected) = (Sway(with_it, [], hertz), Sway(without_it, [], hertz))
   for node in with_it.grid.nodes {
     expect actual.swing(with_it.grid, node.at)
       .is_near(expected.swing(without_it.grid, node.at), 1e-6)
@@ -53,19 +54,19 @@ fn textbook_shape(m: F64, n: F64, at: Point) -> F64 {
 test "between natural pitches, the blend is the textbook's" {
   found = solve("rectangle 400 270; drive 70 50", 6, 2000)
   hertz = each(100.0, 290.0, 380.0)
-  blend = Blend(found, hertz)
+  sway = Sway(found, [], hertz)
   exact = found.grid.nodes.map(node => textbook_swing(hertz, node.at))
   widest = exact.max() else panic("there are nodes")
   for i, node in found.grid.nodes {
-    expect blend.swing(found.grid, node.at).is_near(exact[i] / widest, 0.02)
+    expect sway.swing(found.grid, node.at).is_near(exact[i] / widest, 0.02)
   }
 }
 
 test "a drive at the very rim moves nothing" {
   shape = each("rectangle 400 400; drive 199.99 199.99", "circle 400; drive 119.9 159.9")
   found = solve(shape, 7, each(300, 400))
-  blend = Blend(found, 200.0)
-  expect blend.shares(found).is_empty() and blend.swing(found.grid, mm(0, 0)) == 0.0
+  sway = Sway(found, found.stand_ins(drum_of(shape), 200.0), 200.0)
+  expect Blend(found, 200.0).shares(found).is_empty() and sway.swing(found.grid, mm(0, 0)) == 0.0
 }
 
 // A slit all but cuts this drum in two. Of the three lowest patterns, two belong to the right half,
@@ -92,10 +93,10 @@ test "a resonance is as wide as the skin's losses make it" {
 }
 
 // A hop's length is in proportion to the swing, so the sand depends on this scale.
-test "the widest swing is 1, at a natural pitch or between two" {
+test "the solved patterns' widest swing is 1, at a natural pitch or between two" {
   found = solve("circle 400; weight 60 30 5; drive -70 50", 5, 300)
-  blend = Blend(found, each(1.0, 1.3, 1.5) * found.patterns[0].hertz)
-  widest = found.grid.nodes.map(node => blend.swing(found.grid, node.at)).max()
+  sway = Sway(found, [], each(1.0, 1.3, 1.5) * found.patterns[0].hertz)
+  widest = found.grid.nodes.map(node => sway.swing(found.grid, node.at)).max()
   expect widest is some(swing) and swing.is_near(1.0, 1e-9)
 }
 
@@ -115,8 +116,8 @@ test "between two close pitches, the blend is the sum of damped oscillators" {
     x.hypot(y)
   })
 
-  (blend, widest) = (Blend(found, hertz), exact.max() else panic("there are nodes"))
+  (sway, widest) = (Sway(found, [], hertz), exact.max() else panic("there are nodes"))
   for i, node in found.grid.nodes {
-    expect blend.swing(found.grid, node.at).is_near(exact[i] / widest, 1e-9)
+    expect sway.swing(found.grid, node.at).is_near(exact[i] / widest, 1e-9)
   }
 }

@@ -3,6 +3,7 @@
 // from none, so it mixes those patterns with rings that are near in pitch. This module parts them
 // again.
 import ./grid { Grid }
+import ./solver { add_multiple }
 import ./spectrum { overlap }
 
 // A ring may be spread over a few shapes, but one of them has far more of it than this.
@@ -21,6 +22,9 @@ pub fn separate(edit shapes: [List<F64>], grid: Grid, masses: [F64]) -> List<Int
   var done = copy positions
   for index in 0..shapes.size {
     if positions.has(index) { continue }
+
+    // This takes out the rings above the solved patterns too, so that the sand gets all of those.
+    add_multiple(edit shapes[index], -1.0, round_part(shapes[index], grid, masses))
     for earlier in done {
       shapes.edit_two(earlier, index, (edit unit, edit shape) => remove(unit, edit shape, masses))
     }

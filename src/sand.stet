@@ -2,7 +2,7 @@
 // more, until it lands where the swing is too weak to lift it.
 import math { tau }
 import random { Rng }
-import ./blend { Blend }
+import ./blend { Sway }
 import ./drum { Drum }
 import ./grid { Grid }
 import ./outline { Outline, Point, encloses }
@@ -15,16 +15,16 @@ const mean_extra_grip = 0.04
 const max_hops = 300
 
 // Pours `count` grains evenly over the skin, and returns where they end up.
-pub fn settle(drum: Drum, grid: Grid, blend: Blend, count: Size, seed: Int) -> List<Point> {
+pub fn settle(drum: Drum, grid: Grid, sway: Sway, count: Size, seed: Int) -> List<Point> {
   // No grain is lost, and every one is inside the outline.
   claim result.size == count
   claim every grain in result { encloses(drum.outline.edges, grain) }
 
   var rng = random.new(seed), grains = List<Point>()
-  reach = longest_hop(drum, blend.hertz)
+  reach = longest_hop(drum, sway.hertz)
   for _ in 0..count {
     start = pour(drum.outline, grid, edit rng)
-    grains.push(bounce(drum.outline, start, reach, edit rng, at => blend.swing(grid, at)))
+    grains.push(bounce(drum.outline, start, reach, edit rng, at => sway.swing(grid, at)))
   }
 
   grains
@@ -64,9 +64,10 @@ fn bounce(
     swing = swing_at(at)
     if swing < grip { break }
 
-    // The rim throws back a grain that would land beyond it.
+    // The rim throws back a grain that would land beyond it. With no limit on a hop, it could throw
+    // back every one from the peak at the driving spot.
     angle = tau * rng.float()
-    landing = shifted(at, angle.cos(), angle.sin(), reach * swing * rng.float())
+    landing = shifted(at, angle.cos(), angle.sin(), reach * min(swing, 1.0) * rng.float())
     if landing is some(next) and outline.contains(next) { at = next }
   }
 

@@ -5,7 +5,8 @@ import ./spectrum { Spectrum }
 fn grains_on(lines: Str, index: Int, count: Size, seed: Int = 1) -> List<Point> {
   drum = drum_of(lines)
   found = Spectrum.solve(drum, 3, 400)
-  settle(drum, found.grid, Blend(found, found.patterns[index].hertz), count, seed)
+  hertz = found.patterns[index].hertz
+  settle(drum, found.grid, Sway(found, found.stand_ins(drum, hertz), hertz), count, seed)
 }
 
 test "sand gathers along the still line and the rim" {

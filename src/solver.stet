@@ -63,6 +63,53 @@ pub fn lowest(matrix: [Row], count: Int, margin: F64 = 1.0) -> List<Eigenpair> {
   }
 }
 
+// A few pairs that together answer a force as all the pairs above the `known` vectors would.
+// They're the best mixes of what's left of the force, bent by the matrix once, twice and so on
+// (Lanczos). The known vectors have a length of 1.
+pub fn stand_ins(matrix: [Row], known: [List<F64>], force: [F64], count: Int) -> List<Eigenpair> {
+  var block = List<List<F64>>(), latest = new_part(force, known, []) else return []
+  while block.size < count and new_part(divide(matrix, latest), known, block) is some(next) {
+    block.push(next)
+    latest = next
+  }
+
+  best_pairs_within(matrix, block)
+}
+
+// The direction of what the other vectors don't account for, unless that's only rounding.
+fn new_part(vector: [F64], known: [List<F64>], block: [List<F64>]) -> List<F64>? {
+  var part = copy vector
+
+  // A second pass removes what rounding left in the first.
+  for units in [known, block, known, block] {
+    for unit in units { add_multiple(edit part, -math.dot(unit, part), unit) }
+  }
+
+  left = length(part)
+  if left > rounding_error * length(vector) { part.map(value => value / left) } else { none }
+}
+
+// The vector that the matrix turns into `product`, by conjugate gradients. Scaling each row by its
+// diagonal keeps a heavy weight from slowing them.
+fn divide(matrix: [Row], product: [F64]) -> List<F64> {
+  var vector = List.filled(matrix.size, 0.0), residual = copy product
+  var heading = List.filled_by(matrix.size, i => residual[i] / matrix[i].diagonal)
+  var error = math.dot(residual, heading)
+  good_enough = tolerance.powi(2) * error
+  while error > good_enough {
+    change = multiply(matrix, heading)
+    step = error / math.dot(heading, change)
+    add_multiple(edit vector, step, heading)
+    add_multiple(edit residual, -step, change)
+    var next = List.filled_by(matrix.size, i => residual[i] / matrix[i].diagonal)
+    last_error = replace(edit error, math.dot(residual, next))
+    add_multiple(edit next, error / last_error, heading)
+    heading = next
+  }
+
+  vector
+}
+
 fn end_of_cluster(pairs: [Eigenpair], count: Int, margin: F64) -> Int {
   limit = min(count + max_extra_pairs, pairs.size)
   var end = count

@@ -1,4 +1,5 @@
 // A drum's lowest natural vibrations.
+import ./blend { damping }
 import ./drum { Drum }
 import ./grid { Grid }
 import ./jacobi { Eigenpair }
@@ -98,6 +99,38 @@ pub fn lowest_pairs(grid: Grid, masses: [F64], count: Int) -> List<Eigenpair> {
   }
 
   pairs
+}
+
+// Stand-ins for all the patterns above the solved ones. None is a pattern of the drum, but together
+// they answer its drive as those would, at any pitch up to `highest_hertz`.
+pub fn Spectrum.stand_ins(self, drum: Drum, highest_hertz: F64) -> List<Pattern> {
+  // A pattern takes a grid step or more to rise from the rim, so this near it they're all
+  // motionless.
+  if not is_moving(drum.outline.clearance(drum.drive) / F64(@grid.spacing)) { return [] }
+
+  roots = @masses.map(mass => mass.sqrt())
+  known = @patterns.map(pattern => {
+    scale = 1.0 / pattern.moving_mass.sqrt()
+    List.filled_by(roots.size, node => scale * roots[node] * pattern.shape[node])
+  })
+
+  var force = List.filled(roots.size, 0.0)
+  @grid.each_share(F64(drum.drive.x), F64(drum.drive.y), (node, share) => {
+    force[node] = share / roots[node]
+  })
+
+  // The nearer the pitch is to theirs, the more it takes. This many leave an error of about 0.1%.
+  detuning = 1.0 - (highest_hertz / @patterns[@patterns.size - 1].hertz).powi(2)
+  count = (4.0 / max(detuning, damping).sqrt()).ceil().to_int() else panic("it's at most 64")
+  solver.stand_ins(membrane.matrix(@grid, @masses), known, force, count).map(pair => {
+    shape = scaled_to_peak(List.filled_by(roots.size, node => pair.vector[node] / roots[node]))
+    Pattern {
+      hertz: membrane.hertz(drum, @grid, pair.value),
+      at_drive: @grid.sample(shape, drum.drive),
+      moving_mass: overlap(shape, shape, @masses),
+      shape,
+    }
+  })
 }
 
 // A pitch as a multiple of the lowest.

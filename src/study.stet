@@ -1,14 +1,14 @@
 // All that's worked out about one drum, ready to be printed or drawn.
 import parallel
 import ./aim { Aim, Outcome }
-import ./blend { Blend }
+import ./blend { Blend, Sway }
 import ./drum { Drum }
 import ./membrane
 import ./outline { Point, encloses }
 import ./pitch { Pitch }
 import ./regions
 import ./sand
-import ./spectrum { Spectrum, same_pitch }
+import ./spectrum { Pattern, Spectrum, same_pitch }
 
 // One line of the table of patterns. Patterns are numbered from 1.
 pub data Entry {
@@ -113,14 +113,27 @@ pub spec fn Study.is_poured(self, plates: [Plate], grains: Int) -> Bool {
 pub fn Study.pour(self, grains: Size, seed: Int) -> List<Plate> {
   claim @is_poured(result, grains)
 
-  // Each plate's sand is what that plate's own blend makes of it.
+  // Each plate's sand is what the motion at that plate's own pitch makes of it.
   claim every plate in result {
-    plate.grains == sand.settle(@drum, @spectrum.grid, plate.blend, grains, seed)
+    plate.grains == sand.settle(
+      @drum,
+      @spectrum.grid,
+      Sway(@spectrum, @stand_ins(), plate.blend.hertz),
+      grains,
+      seed,
+    )
   }
 
+  stand_ins = @stand_ins()
   parallel.map(@blends, blend => {
-    Plate { blend, grains: sand.settle(@drum, @spectrum.grid, blend, grains, seed) }
+    sway = Sway(@spectrum, stand_ins, blend.hertz)
+    Plate { blend, grains: sand.settle(@drum, @spectrum.grid, sway, grains, seed) }
   })
+}
+
+// They suit any pitch that may be asked for, so that one plate's sand doesn't depend on another's.
+fn Study.stand_ins(self) -> List<Pattern> {
+  @spectrum.stand_ins(@drum, @entries[@entries.size - 1].hertz * same_pitch)
 }
 
 // Twins get one pitch between them. If the drive sounds nothing, the lowest pitch shows that.

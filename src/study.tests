@@ -5,6 +5,9 @@ fn pitches(words: Str) -> List<Pitch> {
   words.words().map(word => Pitch.read(word) else panic("it's a pitch"))
 }
 
+// The motion that `pour` gives the sand.
+fn Study.sway(self, hertz: F64) -> Sway { Sway(@spectrum, @stand_ins(), hertz) }
+
 // The share of the grains that lie where the textbook's pattern of a 400 by 270 mm rectangle, with
 // so many half waves across and up, has under 15% of its greatest motion.
 fn share_on_still_lines(grains: [Point], across: Int, up: Int) -> F64 {
@@ -76,18 +79,18 @@ test "half as many patterns again as are listed, and four more, are blended" {
 // The 7th pattern, the last to be solved for, shares its pitch with the 8th.
 test "a round drum moves the same on both sides of the line through its driving spot" {
   study = Study(drum_of("circle 356; drive 90 0"), 2, 500, pitches("1.3x"))
-  (blend, grid) = (study.blends[0], study.spectrum.grid)
-  expect blend.swing(grid, mm(0, 110)).is_near(blend.swing(grid, mm(0, -110)), 1e-4)
+  (sway, grid) = (study.sway(study.blends[0].hertz), study.spectrum.grid)
+  expect sway.swing(grid, mm(0, 110)).is_near(sway.swing(grid, mm(0, -110)), 1e-4)
 }
 
 test "a blend has the mirror line of its drum and drive, however many patterns are listed" {
   (shape, is_diagonal) = (each("circle 400", "rectangle 400 400"), each(true, false))
   drum = drum_of("{shape}; drive 90 {if is_diagonal { 90 } else { 0 }}")
   study = Study(drum, each(1..=6), 380, pitches("0.5x"))
-  (blend, grid) = (study.blends[0], study.spectrum.grid)
+  (sway, grid) = (study.sway(study.blends[0].hertz), study.spectrum.grid)
   for at in grid.nodes.map(node => node.at) {
     mirrored = if is_diagonal { Point { x: at.y, y: at.x } } else { Point { x: at.x, y: -at.y } }
-    expect blend.swing(grid, at).is_near(blend.swing(grid, mirrored), 1e-4)
+    expect sway.swing(grid, at).is_near(sway.swing(grid, mirrored), 1e-4)
   }
 }
 
@@ -118,9 +121,9 @@ fn expect_just_rings_to_move(grams: F64, width_mm: F64, listed: Int, points: Int
 
   // The blend is the same all the way around, so no other pattern is in it, listed or not.
   grid = study.spectrum.grid
-  blend = Blend(study.spectrum, study.entries[listed - 1].hertz)
+  sway = study.sway(study.entries[listed - 1].hertz)
   for ring in grid.nodes.map(node => node.at).group_by(at => at.x * at.x + at.y * at.y).values() {
-    expect ring.all(at => blend.swing(grid, at).is_near(blend.swing(grid, ring[0]), 0.01))
+    expect ring.all(at => sway.swing(grid, at).is_near(sway.swing(grid, ring[0]), 0.01))
   }
 }
 
@@ -145,7 +148,8 @@ test "just the rings of a centered drum move, as more paste takes one past anoth
 
 // How widely the skin swings at each of these places, at the study's first pitch.
 fn swings(study: Study, places: [Point]) -> List<F64> {
-  places.map(at => study.blends[0].swing(study.spectrum.grid, at))
+  sway = study.sway(study.blends[0].hertz)
+  places.map(at => sway.swing(study.spectrum.grid, at))
 }
 
 // The crossings are those of a round skin's exact motion.
@@ -278,4 +282,14 @@ test "the sand goes by the whole motion of a long strip, under a huge weight, an
     "{tab}; corner 300 300; corner 0 300; drive 440 150",
   )
   expect_the_whole_motion(lines, 2, 350, each(0.3, 0.99, 1.0))
+}
+
+// The still line is near x = 35. Beside the peak, the skin on both sides of it would look still.
+test "a sharp peak at the driving spot doesn't blur the still lines, or hold any sand" {
+  grains =
+    Study(drum_of("circle 356; drive 165 0"), 6, 3000, pitches("1.3x")).pour(2000, 1)[0].grains
+  near_axis = grains.filter(at => at.y.abs() < 40_000)
+  on_line = near_axis.count(at => (at.x - 35_000).abs() < 25_000)
+  expect on_line > 10 * near_axis.count(at => (at.x + 70_000).abs() < 25_000)
+  expect not grains.any(at => (at.x - 160_000).abs() < 10_000 and at.y.abs() < 10_000)
 }
