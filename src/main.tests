@@ -787,3 +787,18 @@ test "whatever fails, the tuned drum is the old one or the new one" with scenari
 test "the help mentions the tuned drum" with scenarios {
   with_tool(() => { expect run_command("--help").stdout.contains("X.tuned.drum") })
 }
+
+const open_tom = "circle 356\ndrive 90 0\ntension 1000..5000 # mine\n"
+
+test "a range that's put back into the tuned drum survives, and so does the old picture"
+    with scenarios {
+  with_tool(() => {
+    write_file("t.tuned.drum", open_tom)
+    write_file("t.svg", "old")
+    (drum_file, input) = each(("t.tuned.drum", ""), ("/dev/stdin", open_tom))
+    result = run_command("{drum_file} --aim 1=A3 -n 3 -o t.svg", input: input)
+    expect read_file("t.tuned.drum") == open_tom and read_file("t.svg") == "old"
+    expect result.exit_code == 1 and result.stdout == "" and result.stderr.contains("t.tuned.drum")
+    expect run_command("t.tuned.drum --aim 1=A3 -n 3").stdout.starts_with("line 3: tension 2722\n")
+  })
+}

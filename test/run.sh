@@ -65,6 +65,14 @@ done
 cat open.drum | "$PROGRAM" /dev/stdin $tuning -o piped.svg > out
 printf 'circle 356\ndrive 0 0\ntension 9\n' | cmp - piped.tuned.drum
 
+# The file that it came from is still the drum file.
+cp open.drum piped.tuned.drum
+echo old > piped.svg
+cat piped.tuned.drum | expect_exit 1 "$PROGRAM" /dev/stdin $tuning -o piped.svg
+expect_text err piped.tuned.drum
+cmp piped.tuned.drum original
+echo old | cmp - piped.svg
+
 # No link lets the tuned drum replace the drum file, the picture or any other file.
 ln -s open.drum soft.tuned.drum
 ln open.drum hard.tuned.drum
