@@ -53,18 +53,27 @@ Options is cli.Cli {
 // The ways that a run can fail. Each one holds the message for the user.
 type Failure = refused(Text) | read_failed(Text) | write_failed(Text)
 
-// A run never writes over the drum file: it reads no other, and before each save it has asked
-// whether the two are one file.
-claim never uses files except [io.read_text, io.is_same_file, io.save_or_print]
+// A run never writes over the drum file. Before each save it has found that the two aren't one
+// file, and that no ordinary file there holds the text that was read.
+claim never uses files except [io.read_text, io.is_same_file, io.stat, io.read, io.save_or_print]
 
 claim before io.save_or_print(out, _) {
-  out is some(path) and every io.read_text(drum_file, _) returned _ {
-    last io.is_same_file(drum_file, path) returned false
+  out is some(path) and every io.read_text(drum_file, _) returned text {
+    last io.is_same_file(drum_file, path) returned false and is_seen_to_differ(path, text)
   }
 }
 
+spec fn is_seen_to_differ(path: Path, text: Str) -> Bool {
+  last io.stat(path) returned found
+    and if found is some(stat) {
+      stat.kind is not :file
+        or stat.size != text.size
+        or last io.read(path, _) returned held and held != text.bytes
+    }
+}
+
 // Every save goes through `save`, so that `run` can say where they all go.
-claim never uses files except [io.read_text, io.is_same_file, save]
+claim never uses files except [io.read_text, io.is_same_file, io.stat, io.read, save]
 
 fn read_drum(file: cli.File) -> Drum {
   text = io.read_text(file.path()) catch e { fail Failure.read_failed("{e}") }

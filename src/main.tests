@@ -802,3 +802,42 @@ test "a range that's put back into the tuned drum survives, and so does the old 
     expect run_command("t.tuned.drum --aim 1=A3 -n 3").stdout.starts_with("line 3: tension 2722\n")
   })
 }
+
+const outputs = ["sand.svg", "sand.tuned.drum", "tap.wav"]
+
+test "if any output would replace the drum file, or a file with its text, nothing is written"
+    with scenarios {
+  with_tom(() => {
+    (name, advice) = each(
+      ("sand.svg", "give the picture another name"),
+      ("sand.tuned.drum", "give the picture another name"),
+      ("tap.wav", "give the sound another name"),
+    )
+    text = tom("1000..5000")
+    (drum_file, input) = each(("./{name}", ""), ("head.drum", ""), ("/dev/stdin", text[..]))
+    others = each(none, some("old"))
+    for output in outputs {
+      if output == name {
+        write_file(name, text)
+      } else if others is some(old_text) {
+        write_file(output, old_text)
+      }
+    }
+
+    before = outputs.map(output => read_file_bytes(output))
+    result = run_command("{drum_file} {quick_tuning} -o sand.svg --sound tap.wav", input: input)
+    expect outputs.map(output => read_file_bytes(output)) == before
+    expect result.exit_code == 1 and result.stdout == ""
+    expect result.stderr.contains(name) and result.stderr.contains(advice)
+  })
+}
+
+test "an output does replace a file that differs from the drum file by a byte" with scenarios {
+  with_tom(() => {
+    text = tom("1000..5000")
+    near = each(concat([text, "\n"]), concat([text[1..]]), concat([text[..text.size - 1], [0xff]]))
+    for output in outputs { write_file(output, near) }
+    expect run_command("head.drum {quick_tuning} -o sand.svg --sound tap.wav").exit_code == 0
+    expect outputs.all(output => read_file_bytes(output) != near)
+  })
+}
