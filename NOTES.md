@@ -1,9 +1,6 @@
 # Notes
 
 ## Open questions
-- **What if the tuned drum's name is the drum file's own?** That's so if you put a range back into
-  `tabla.tuned.drum`, and run it with `-o tabla.svg`. Rule 6 is taken to come first: the picture is
-  saved, your file is left alone, and the run is refused with exit code 1.
 
 - **Should a pattern that barely moves at the driving spot stay out of the sand?** Rules 3 and 5 clash
   for a drive within a millimeter or two of the rim, where even the lowest pattern has under 1% of its
@@ -17,7 +14,8 @@
 4. Every grain of sand that I pour appears inside the outline.
 5. The pitches are those of my drum, with none skipped, and the sand lies where its skin is still, at
    any pitch that I ask for.
-6. A run never writes over my drum file.
+6. A run never writes over my drum file, and changes no file but its outputs. Any ordinary file that
+   holds the very text that was read counts as my drum file.
 7. The picture warns me exactly when the table does.
 8. If I copy the chosen lines into my drum file and run it again, I get the very same misses, tables,
    sand and sound.
@@ -64,6 +62,7 @@
   relied on from that pattern up.
 - The picture is saved first, then the tuned drum, and then the sound. If one is refused or can't be
   saved, the run ends there, and those before it stay. None may replace another.
+- An output isn't saved over a file of the drum file's size that can't be read, since it may be a copy.
 - A drum with a range, whose picture is `NAME.svg` in any case of letters, is saved beside it as
   `NAME.tuned.drum`, whatever the verdicts. It replaces an earlier one, and is never left half written.
   No other run writes or removes such a file.

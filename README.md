@@ -42,6 +42,9 @@ A note is a capital A to G, perhaps `#` or `b`, and an octave from 0 to 9. Tunin
 It exits with 1 for a drum or a request that it refuses, 2 for a wrong option or a file that it can't
 read, and 3 for output that it can't write.
 
+If an output would replace your drum file, or any ordinary file that holds the very text that was read,
+it exits with 1 before anything is written. It names that file, and the output that needs another name.
+
 ## The drum file
 
 Lengths are in millimeters, y points up, and `#` starts a comment. A drum needs one outline and one
@@ -93,7 +96,7 @@ If the picture's name ends in `.svg`, in either case, the tuned drum is saved be
 misses: `-o out/tabla.svg` also gives `out/tabla.tuned.drum`, in place of any earlier one. It's your
 file's text with each range replaced by its choice, so your comments and spacing stay. Run it with the
 same options to get the same again. Your drum file is never written over, so if you put a range back
-into `tabla.tuned.drum`, give the picture another name.
+into `tabla.tuned.drum`, give the picture another name, even if you pipe it in.
 
 A miss is in cents, and positive when the drum is sharp. An aim is `unsure` if its pattern is warned
 of, else `met` if the printed miss is 5 or less either way, else `missed`. All three exit with 0. With
@@ -152,8 +155,10 @@ finishing without a panic or a wrong refusal are only tested.
 - The driving spot and each weight's center are inside the outline. No weight hangs over the rim, and
   no two edges of the outline meet unless they're neighbors. Measuring the distance to the rim, and
   telling whether two edges meet, are only tested.
-- No save goes to your drum file: before each one, the system has said that the two aren't one file.
-  This doesn't protect a file that you pipe in, or one that another program swaps just before the save.
+- No save goes to your drum file: before each one, the system has said that the two aren't one file,
+  and that no ordinary file there holds the text that was read. This doesn't protect a file that's
+  changed on its way down a pipe, or one that another program swaps just before the save. That such a
+  refusal comes before anything is written is only tested.
 - No file is changed but the tuned drum and those that you name after `-o` and `--sound`. Working out
   the tuned drum's name, and that it's saved just when it should be, are only tested.
 - In the tuned drum's text, a line with no range is unchanged. In a line with one, only the range is

@@ -95,21 +95,44 @@ fn is_same_file(first: Path, second: Path) -> Bool {
   io.is_same_file(first, second) catch e { fail Failure.write_failed("{e}") }
 }
 
-fn save(path: Path, contents: [u8], drum_file: Path) {
+// The files that a run can save. The tuned drum gets its name from the picture.
+table Output | title: Str       | named_by: Str {
+  picture    | "the picture"    | "the picture"
+  tuned_drum | "the tuned drum" | "the picture"
+  sound      | "the sound"      | "the sound"
+}
+
+// A drum that's piped in has no name, so any ordinary file with its very text counts too.
+fn is_drum_file(path: Path, drum_file: Path, text: Str) -> Bool {
+  if io.is_same_file(drum_file, path) { return true }
+  stat = io.stat(path) else return false
+  stat.kind is :file and stat.size == text.size and io.read(path) == text.bytes
+}
+
+fn spare_drum_file(output: Output, path: Path, drum_file: cli.File, text: Str) {
+  if is_drum_file(path, drum_file.path(), text) {
+    fail Failure.refused(
+      "{output.title} would replace {path.display()}, which holds the drum that was read from {drum_file.text()}: give {output.named_by} another name"
+    )
+  }
+}
+
+fn save(output: Output, path: Path, contents: [u8], drum_file: cli.File, text: Str) {
   claim before io.save_or_print(out, _) { identical(out, path) }
 
-  if is_same_file(drum_file, path) {
-    fail Failure.refused("an output would replace the drum file")
+  {
+    spare_drum_file(output, path, drum_file, text)
+    io.save_or_print(path, add => add(contents))
+  } catch io.Error(e) {
+    fail Failure.write_failed("{e}")
   }
-
-  io.save_or_print(path, add => add(contents)) catch e { fail Failure.write_failed("{e}") }
 }
 
 // Where the tuned drum goes, if it's kept: beside a picture whose name ends in .svg.
-fn tuned_path(out: cli.File?, tuned: Drum) -> Path? {
+fn tuned_path(out: cli.File?, described: Drum) -> Path? {
   picture_file = try out
   name = file_name(picture_file)
-  if tuned.ranges().is_empty() or not name.lower_ascii().ends_with(".svg") { return none }
+  if described.ranges().is_empty() or not name.lower_ascii().ends_with(".svg") { return none }
 
   // Nobody typed this name, so it goes in as data, and a save won't follow a link there.
   stem = name[..name.size - ".svg".size]
@@ -141,18 +164,29 @@ fn run(options: Options) {
   claim before Study.pour(_, _, seed) { seed == options.seed }
 
   // It saves only to the two files that were named, and the studied drum's text beside the picture.
-  claim before save(path, contents, _) {
+  claim before save(_, path, contents, _, _) {
     is_named(path, options.out)
       or is_named(path, options.sound)
       or any Study.new(_, _, _, _, _) returned made {
-        identical(tuned_path(options.out, made.drum), path)
-          and contents == made.drum.tuned_text().bytes
+        contents == made.drum.tuned_text().bytes
+          and any read_drum(_) returned given { identical(tuned_path(options.out, given), path) }
       }
   }
 
   described = read_drum(options.drum)
   if tuning.objection(described, options.aims, options.patterns) is some(message) {
     fail Failure.refused(message)
+  }
+
+  // Each save looks again, so a place that can't be looked at yet only fails the run in its turn.
+  tuned_file = tuned_path(options.out, described)
+  for (output, place) in [
+    (Output.picture, options.out?.path()),
+    (Output.tuned_drum, tuned_file),
+    (Output.sound, options.sound?.path()),
+  ] {
+    path = place else continue
+    spare_drum_file(output, path, options.drum, described.source) catch io.Error(_) {}
   }
 
   study = {
@@ -165,16 +199,16 @@ fn run(options: Options) {
     })
   }
 
-  tuned_file = tuned_path(options.out, study.drum)
   if options.out is some(out) {
     plates = study.pour(options.grains, options.seed)
-    save(out.path(), picture.svg(study, plates, file_name(options.drum)), options.drum.path())
+    svg = picture.svg(study, plates, file_name(options.drum))
+    save(:picture, out.path(), svg, options.drum, described.source)
     if tuned_file is some(path) {
       if is_same_file(out.path(), path) {
         fail Failure.refused("the tuned drum would replace the picture")
       }
 
-      save(path, study.drum.tuned_text(), options.drum.path())
+      save(:tuned_drum, path, study.drum.tuned_text(), options.drum, described.source)
     }
   }
 
@@ -191,7 +225,7 @@ fn run(options: Options) {
       fail Failure.refused("a tap on the driving spot makes no sound that can be recorded")
     }
 
-    save(file.path(), wav, options.drum.path())
+    save(:sound, file.path(), wav, options.drum, described.source)
   }
 
   io.with_stdout(print => print(report.text(study))) catch e {

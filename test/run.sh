@@ -43,9 +43,9 @@ ln -s . here
 for name in soft hard here/round.drum "$PWD/round.drum"; do
   for option in -o --sound; do
     expect_exit 1 "$PROGRAM" round.drum -n 1 --grid 300 "$option" "$name"
-    expect_text err 'would replace the drum file'
+    expect_text err 'which holds the drum'
     expect_exit 1 "$PROGRAM" "$name" -n 1 --grid 300 "$option" round.drum
-    expect_text err 'would replace the drum file'
+    expect_text err 'which holds the drum'
   done
 done
 cmp round.drum original
@@ -78,16 +78,25 @@ ln -s open.drum soft.tuned.drum
 ln open.drum hard.tuned.drum
 for name in soft hard; do
   expect_exit 1 "$PROGRAM" open.drum $tuning -o $name.svg
-  expect_text err 'would replace the drum file'
+  expect_text err 'which holds the drum'
 done
 cmp open.drum original
 ln -s linked.tuned.drum linked.svg
 expect_exit 1 "$PROGRAM" open.drum $tuning -o linked.svg
 expect_text err 'would replace the picture'
 expect_text linked.svg '<svg '
-ln -s original planted.tuned.drum
+echo notes > notes
+ln -s notes planted.tuned.drum
 expect_exit 3 "$PROGRAM" open.drum $tuning -o planted.svg
+echo notes | cmp - notes
 cmp open.drum original
+
+# An output that's a pipe isn't read to see whether it holds the drum, since that would never end.
+mkfifo fifo
+timeout 20 cat fifo > from_fifo &
+expect_exit 0 timeout 20 "$PROGRAM" round.drum -n 1 --grid 300 -o fifo
+wait
+expect_text from_fifo '</svg>'
 
 for example in "$(dirname "$0")"/../examples/*.drum; do
   expect_exit 0 "$PROGRAM" "$example" -o sand.svg
