@@ -157,10 +157,13 @@ finishing without a panic or a wrong refusal are only tested.
   telling whether two edges meet, are only tested.
 - No save goes to your drum file: before each one, the system has said that the two aren't one file,
   and that no ordinary file there holds the text that was read. This doesn't protect a file that's
-  changed on its way down a pipe, or one that another program swaps just before the save. That such a
-  refusal comes before anything is written is only tested.
-- No file is changed but the tuned drum and those that you name after `-o` and `--sound`. Working out
-  the tuned drum's name, and that it's saved just when it should be, are only tested.
+  changed on its way down a pipe, or one that another program swaps just before the save.
+- Nothing is saved until every output's place has been tried, and none was found to be your drum file.
+  The refusal's words and exit code are only tested.
+- No file is changed but the tuned drum and those that you name after `-o` and `--sound`. The tuned drum
+  is saved only for a drum with a range and a picture that ends in `.svg`. It goes in the picture's
+  folder, under the picture's name with `.tuned.drum` for `.svg`. Finding that folder, which Stet's
+  library does, and that the tuned drum is saved whenever it should be, are only tested.
 - In the tuned drum's text, a line with no range is unchanged. In a line with one, only the range is
   replaced, by its choice. Splitting the text into lines and joining them, finding the ranges, and
   writing a choice's digits are only tested.

@@ -130,22 +130,45 @@ fn save(output: Output, path: Path, contents: [u8], drum_file: cli.File, text: S
 
 // Where the tuned drum goes, if it's kept: beside a picture whose name ends in .svg.
 fn tuned_path(out: cli.File?, described: Drum) -> Path? {
+  claim (result is not none)
+    == (out is some(file)
+      and file_name(file).lower_ascii().ends_with(".svg")
+      and not described.ranges().is_empty())
+
+  // It's in the picture's folder, and has the picture's name with .tuned.drum for .svg.
+  claim if result is some(path) and out is some(file) {
+    system.is_joined_inside(
+      path.bytes,
+      file.setting().parent_folder().path_text().bytes,
+      file_name(file).bytes[..file_name(file).size - 4] + ".tuned.drum",
+    )
+  }
+
   picture_file = try out
   name = file_name(picture_file)
   if described.ranges().is_empty() or not name.lower_ascii().ends_with(".svg") { return none }
 
   // Nobody typed this name, so it goes in as data, and a save won't follow a link there.
   stem = name[..name.size - ".svg".size]
-  path: Path = "{picture_file.setting().parent_folder()}/{stem}.tuned.drum"
-  path
+  picture_file.setting().parent_folder().inside("{stem}.tuned.drum")
+    else panic("an argument has no NUL in it")
 }
 
 fn file_name(file: cli.File) -> Str {
-  file.text().split('/').last() else panic("a split has at least one part")
+  // It's all that follows the last slash.
+  claim file.text().ends_with(result) and not result.has('/')
+  claim result.size == file.text().size or file.text()[file.text().size - result.size - 1] == '/'
+
+  (whole, after_slash) = file.text().cut_last('/')
+  after_slash else whole
 }
 
 spec fn is_named(path: Path, option: cli.File?) -> Bool {
   option is some(file) and identical(path, file.path())
+}
+
+spec fn is_looked_at(place: Path?) -> Bool {
+  if place is some(path) { is_drum_file(path, _, _) called }
 }
 
 fn run(options: Options) {
@@ -171,6 +194,14 @@ fn run(options: Options) {
         contents == made.drum.tuned_text().bytes
           and any read_drum(_) returned given { identical(tuned_path(options.out, given), path) }
       }
+  }
+
+  // Before anything is saved, every output has been looked at, and none was the drum file.
+  claim before save(_, _, _, _, _) {
+    not is_drum_file returned true
+      and is_looked_at(options.out?.path())
+      and is_looked_at(options.sound?.path())
+      and every read_drum(_) returned given { is_looked_at(tuned_path(options.out, given)) }
   }
 
   described = read_drum(options.drum)
