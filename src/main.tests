@@ -847,3 +847,34 @@ test "an output does replace a file that differs from the drum file by a byte" w
     expect outputs.all(output => read_file_bytes(output) != near)
   })
 }
+
+// In theory pattern 9 is at 592 Hz with this tension. Under the weight, its waves are 10 steps
+// long.
+test "an aim that the grid can't settle is unsure, though its pattern isn't warned of"
+    with scenarios {
+  with_tool(() => {
+    write_file("head.drum", "circle 356\nweight 0 0 10 40\ndrive 90 0\ntension 1000..6000\n")
+    expect_output(
+      "head.drum --aim 9=D5 -n 9 -p 1x",
+      "line 4: tension 3194\n",
+      """
+        pattern 9 at D5: +0 cents, unsure
+
+        pattern  ratio     Hz  regions  at the drive
+              1  1.000  129.9        1  moves
+              2  2.615  339.7        2  moves
+              3  2.615  339.7        2  still         same pitch as 2
+              4  2.619  340.2        2  moves
+              5  3.242  421.1        4  moves
+              6  3.242  421.1        4  still         same pitch as 5
+              7  3.905  507.2        4  moves
+              8  3.905  507.2        4  still         same pitch as 7
+              9  4.521  587.3        3  moves
+
+        driven at Hz  ratio  strongest patterns
+               129.9  1.000  1 (100%)
+
+        """,
+    )
+  })
+}

@@ -35,3 +35,24 @@ printf '%s\n' 'circle 30000' 'tension 0..1000000' 'weight 0 0 0..1000000 9000' \
   'weight 5000 0 0..1000000 4000' 'weight 0 7000 0..1000000 3000' 'drive 40 15' > huge.drum
 "$PROGRAM" huge.drum -n 5 --grid 2000 --aim 1=20 --aim 2=1.5x --aim 4=2.3x --aim 5=2.6x > out
 [ "$(grep -c '+0 cents, met' out)" = 4 ]
+
+# A finer grid settles an aim that's unsure on the usual one.
+printf '%s\n' 'circle 356' 'weight 0 0 10 40' 'drive 0 0' 'tension 3151' > head.drum
+"$PROGRAM" head.drum --aim 9=D5 -n 9 -p 1x --grid 50000 > out
+diff - out <<'END'
+pattern 9 at D5: +0 cents, met
+
+pattern  ratio     Hz  regions  at the drive
+      1  1.000  128.9        1  moves
+      2  2.619  337.7        2  still
+      3  2.619  337.7        2  still         same pitch as 2
+      4  2.621  338.0        2  moves         same pitch as 3
+      5  3.244  418.3        4  still
+      6  3.244  418.3        4  still         same pitch as 5
+      7  3.908  503.9        4  still
+      8  3.908  504.0        4  still         same pitch as 7
+      9  4.555  587.3        3  moves
+
+driven at Hz  ratio  strongest patterns
+       128.9  1.000  1 (100%)
+END
