@@ -73,3 +73,13 @@ pub fn round_pitches_below(hertz: F64, diameters: Int, grams: F64, width_mm: F64
 
   count
 }
+
+// The same, with any number of still diameters. A pattern that has some comes as a pair.
+pub fn true_pitches_below(hertz: F64, grams: F64, width_mm: F64) -> Int {
+  var count = round_pitches_below(hertz, 0, grams, width_mm)
+  for diameters in 1..8 {
+    count += 2 * round_pitches_below(hertz, diameters, grams, width_mm)
+  }
+
+  count
+}

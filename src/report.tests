@@ -1,4 +1,4 @@
-import ./fixtures { drum_of, round_pitches_below }
+import ./fixtures { drum_of, true_pitches_below }
 
 fn named(fractions: [F64]) -> Text {
   strongest(List.filled_by(fractions.size, i => Share { number: i + 1, fraction: fractions[i] }))
@@ -6,16 +6,6 @@ fn named(fractions: [F64]) -> Text {
 
 expect named([0.4, 0.3, 0.2, 0.1]) == "1 (40%), 2 (30%), 3 (20%)"
 expect named([0.98, 0.011, 0.009]) == "1 (98%), 2 (1%)"
-
-// A pattern that has still diameters comes as a pair.
-fn true_pitches_below(hertz: F64, grams: F64, width_mm: F64) -> Int {
-  var count = round_pitches_below(hertz, 0, grams, width_mm)
-  for diameters in 1..8 {
-    count += 2 * round_pitches_below(hertz, diameters, grams, width_mm)
-  }
-
-  count
-}
 
 test "whatever the weight, a pitch that's listed with no warning is within 3% of the true one" {
   (grams, width) = (each(0.1, 0.5, 2.0, 10.0, 100.0), each(0.1, 3.0, 12.0, 25.0, 50.0, 120.0))

@@ -1,5 +1,7 @@
 import math { pi, tau }
-import ./fixtures { Spoke, drum_of, mm, round_pitches_below, star_lines }
+import ./fixtures {
+  Spoke, aims_of, drum_of, mm, round_pitches_below, star_lines, true_pitches_below,
+}
 
 fn pitches(words: Str) -> List<Pitch> {
   words.words().map(word => Pitch.read(word) else panic("it's a pitch"))
@@ -292,4 +294,43 @@ test "a sharp peak at the driving spot doesn't blur the still lines, or hold any
   on_line = near_axis.count(at => (at.x - 35_000).abs() < 25_000)
   expect on_line > 10 * near_axis.count(at => (at.x + 70_000).abs() < 25_000)
   expect not grains.any(at => (at.x - 160_000).abs() < 10_000 and at.y.abs() < 10_000)
+}
+
+// Aims each of the six lowest patterns of a round drum at its own pitch in the table, times
+// `ratio`.
+fn aimed_study(grams: F64, width_mm: F64, points: Int, ratio: F64) -> Study {
+  drum = drum_of("circle 400; weight 0 0 {grams} {width_mm}; drive 90 0")
+  aims = Study(drum, 6, points, []).entries.map(entry => "{entry.number}={entry.hertz * ratio}")
+  Study(drum, 6, points, [], aims_of(aims.join(" ")))
+}
+
+test "an aim is unsure just if its waves are under 18 steps long, whatever its miss" (
+  tenths: u8,
+  width: PasteWidth,
+  is_near: Bool,
+) {
+  grams = F64(tenths) / 10.0 + 0.001
+  study = aimed_study(grams, F64(width), 800, if is_near { 1.0 } else { 1.1 })
+  step = F64(study.spectrum.grid.spacing) / 1e6
+  radius = max(F64(width) / 2000.0, step / 5.0)
+  speed = (3000.0 / (0.26 + grams / 1000.0 / (pi * radius * radius))).sqrt()
+  for i, entry in study.entries {
+    sure: aim.Verdict = if is_near { :met } else { :missed }
+    expect study.outcomes[i].verdict
+      == if speed / entry.hertz < 18.0 * step { :unsure } else { sure }
+  }
+}
+
+test "where an aim can be met, the table is within 10 cents of the real drum" (
+  tenths: u8,
+  width: PasteWidth,
+  more_points: u8,
+) {
+  (grams, margin) = (F64(tenths) / 10.0 + 0.001, (10.0 / 1200.0).exp2())
+  study = aimed_study(grams, F64(width), 400 + 4 * Int(more_points), 1.0)
+  for i, entry in study.entries {
+    if study.outcomes[i].verdict is not :met { continue }
+    expect true_pitches_below(entry.hertz / margin, grams, F64(width)) < entry.number
+    expect true_pitches_below(entry.hertz * margin, grams, F64(width)) >= entry.number
+  }
 }
