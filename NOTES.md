@@ -20,7 +20,8 @@
 8. If I copy the chosen lines into my drum file and run it again, I get the very same misses, tables,
    sand and sound.
 9. Every chosen amount is within its range, and nothing else about my drum is changed.
-10. An aim reads `met` only if the drum that's shown meets it, with no warning on that pattern.
+10. An aim reads `met` only if the drum that's shown meets it, and that pattern's waves are at least 18
+    grid steps long, measured as for the warning. So it has no warning either.
 11. Run with the same options, the saved drum gives the very same misses, tables, sand and sound.
 12. The saved drum differs from my drum file only where I wrote a range.
 

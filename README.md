@@ -98,9 +98,10 @@ file's text with each range replaced by its choice, so your comments and spacing
 same options to get the same again. Your drum file is never written over, so if you put a range back
 into `tabla.tuned.drum`, give the picture another name, even if you pipe it in.
 
-A miss is in cents, and positive when the drum is sharp. An aim is `unsure` if its pattern is warned
-of, else `met` if the printed miss is 5 or less either way, else `missed`. All three exit with 0. With
-no ranges, aims just report their misses.
+A miss is in cents, and positive when the drum is sharp. An aim is `unsure`, whatever its miss, if its
+pattern's waves are under 18 grid steps long where the skin is heaviest. A finer `--grid` settles it:
+four times the points give twice the steps. Any other aim is `met` if the printed miss is 5 or less
+either way, else `missed`. All three exit with 0. With no ranges, aims just report their misses.
 
 The choices are the whole N/m, or hundredths of a gram, in a range, with its ends but never zero. The
 command looks all over the ranges for the least sum of squared misses, and on a tie for less paste. A
@@ -171,10 +172,11 @@ finishing without a panic or a wrong refusal are only tested.
   the driving spot is below 22,050 Hz.
 - The results are for your drum, with one choice from each range and nothing else changed. How good
   the choice is, and that it's the one that the search found, are only tested.
-- Each aim gets its own verdict, in your order. It's `unsure` just when its pattern is warned of, and
-  `met` just when it isn't and the rounded miss is 5 cents or less either way. Working out the cents,
-  and which patterns to warn of, are only tested. The miss goes by the pitches in the table, so it
-  leaves out the grid's error: an aim that's `met` can be `missed` on a finer `--grid`.
+- Each aim gets its own verdict, in your order. It's `unsure` just when its pattern's waves are under 18
+  grid steps long, as they are for any that's warned of. It's `met` just when it isn't `unsure` and the
+  rounded miss is 5 cents or less either way. Working out the cents, and measuring the waves, are only
+  tested. The miss goes by the pitches in the table, so it leaves out what's left of the grid's error:
+  an aim that's `met` can still be `missed` on a finer `--grid`.
 
 **Checked on every run**
 
@@ -193,6 +195,7 @@ It's proved that neither check can be skipped.
   count shares the grid, so it can't see a pattern that the grid is too coarse for.
 - That a pitch with no warning is within 3% of theory: on a round drum, with weights of many sizes
   in its middle. Of several weights, the warning goes by the one that's heaviest for its size.
+  On the same drum, a pitch whose aim isn't `unsure` is within 10 cents of theory.
 - That just the rings of a centered `circle` move, and that none of them is dropped: against theory,
   with paste of many sizes, on many grids.
 - That the sand goes by the whole motion: against theory on a round drum, and on small grids against

@@ -40,12 +40,23 @@ pub type Verdict = met | missed | unsure
 // How near a drum comes to an aim.
 pub data Outcome { aim: Aim, cents: Int, verdict: Verdict }
 
-pub fn Aim.outcome(self, pitches: [F64], is_warned_of: Bool) -> Outcome {
+// With waves of fewer grid steps than this, the grid's own error is well over an aim's margin.
+const min_sure_steps = 18.0
+
+// `wave_steps` is how many grid steps long its pattern's waves are.
+pub fn Aim.outcome(self, pitches: [F64], wave_steps: F64) -> Outcome {
   claim identical(result.aim, self) and result.cents == @rounded_miss(pitches)
-  claim (result.verdict is :unsure) == is_warned_of
-  claim (result.verdict is :met) == (not is_warned_of and -5 <= result.cents <= 5)
+  claim (result.verdict is :unsure) == (wave_steps < 18.0)
+  claim (result.verdict is :met) == (not (wave_steps < 18.0) and -5 <= result.cents <= 5)
 
   cents = @rounded_miss(pitches)
-  verdict: Verdict = if is_warned_of { :unsure } else if cents.abs() <= 5 { :met } else { :missed }
+  verdict: Verdict = if wave_steps < min_sure_steps {
+    :unsure
+  } else if cents.abs() <= 5 {
+    :met
+  } else {
+    :missed
+  }
+
   Outcome { aim: self, cents, verdict }
 }

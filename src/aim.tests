@@ -14,10 +14,10 @@ test "the wildest aims have a miss too" {
   expect 1e6 < aim.miss([220.0, 440.0]).abs() < 1.4e6
 }
 
-test "an aim is met if its rounded miss is 5 or less, unless its pattern is warned of" {
+test "an aim is met if its rounded miss is 5 or less, unless its waves are too short" {
   (miss, cents, verdict) = each((0.0, 0, Verdict.met), (5.49, 5, :met), (5.51, 6, :missed))
-  (sign, is_warned_of) = (each(1, -1), each(false, true))
-  outcome = aims_of("1=A4")[0].outcome([440.0 * (F64(sign) * miss / 1200.0).exp2()], is_warned_of)
+  (sign, (steps, is_short)) = (each(1, -1), each((18.0, false), (17.99, true), (5.0, true)))
+  outcome = aims_of("1=A4")[0].outcome([440.0 * (F64(sign) * miss / 1200.0).exp2()], steps)
   expect outcome.cents == sign * cents
-  expect outcome.verdict == if is_warned_of { :unsure } else { verdict }
+  expect outcome.verdict == if is_short { :unsure } else { verdict }
 }

@@ -359,13 +359,16 @@ test "aims are shown as they were typed, in that order" with scenarios {
   })
 }
 
-test "an aim is unsure just if its own pattern is warned of, however near it is" with scenarios {
+test "an aim is unsure just if its own pattern's waves are short, however near it is"
+    with scenarios {
   with_tool(() => {
     write_file("head.drum", "circle 356\nweight 80 30 1 60\nweight -60 0 10\ndrive 30 -90\n")
-    result = run_command("head.drum -n 8 -p 1x --aim 6=399.7 --aim 7=484.4 --aim 8=100")
+    result =
+      run_command("head.drum -n 8 -p 1x --aim 1=121.6 --aim 6=399.7 --aim 7=484.4 --aim 8=100")
     expect result.exit_code == 0 and result.stdout.contains("Patterns from 7 up")
-    expect result.stdout.lines()[..3] == [
-      "pattern 6 at 399.7: +0 cents, met",
+    expect result.stdout.lines()[..4] == [
+      "pattern 1 at 121.6: +1 cents, met",
+      "pattern 6 at 399.7: +0 cents, unsure",
       "pattern 7 at 484.4: +0 cents, unsure",
       "pattern 8 at 100: +2799 cents, unsure",
     ]

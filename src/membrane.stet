@@ -73,18 +73,18 @@ pub fn hertz(drum: Drum, grid: Grid, eigenvalue: F64) -> F64 {
   eigenvalue.sqrt() * drum.wave_speed() / (tau * F64(grid.spacing))
 }
 
-// A wave that turns this far in one grid step, so about eight steps long, comes out 2% flat.
-const max_radians_per_step = 0.75
+// A wave this many grid steps long, about eight, comes out 2% flat.
+pub const min_wave_steps = tau / 0.75
 
 // Mass at a single node bends the skin as a patch would whose radius is this much of a step.
 const node_radius = 0.2
 
-// The highest pitch whose waves the grid can follow, even where the skin is heaviest. The nodes'
+// How many grid steps long the waves of this pitch are, where the skin is heaviest. The nodes'
 // masses would hide a weight that's narrower than a cell, so this looks at the weights themselves.
-pub fn highest_resolved_hertz(drum: Drum, grid: Grid) -> F64 {
+pub fn wave_steps(drum: Drum, grid: Grid, pitch: F64) -> F64 {
   heaviest =
     drum.weights.map(weight => density_at(weight.center, drum, grid)).max() else drum.density
-  hertz(drum, grid, max_radians_per_step.powi(2) * drum.density / heaviest)
+  drum.wave_speed() * (drum.density / heaviest).sqrt() / pitch / F64(grid.spacing)
 }
 
 // In grams per square meter, with every weight that covers the point.

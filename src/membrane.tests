@@ -54,6 +54,6 @@ test "weights that lie apart resolve just the pitches that the worst of them doe
     "weight {300 * (i - 1)} 0 {Int(grams) + 1} {Int(width) + 1}\n"
   })
 
-  alone = lines.map(line => highest_resolved_hertz(parse("{bare}{line}"), grid))
-  expect highest_resolved_hertz(parse("{bare}{lines.join("")}"), grid) == alone.min()
+  alone = lines.map(line => wave_steps(parse("{bare}{line}"), grid, 200.0))
+  expect wave_steps(parse("{bare}{lines.join("")}"), grid, 200.0) == alone.min()
 }

@@ -17,8 +17,9 @@ pub data Entry {
   ratio: F64,
   regions: Int,
   is_driven: Bool,
-  is_rough: Bool,  // Whether its waves are too short for the grid.
-  twin_of: Int?,   // The pattern before it, if that has the same pitch.
+  wave_steps: F64,  // How many grid steps long its waves are, where the skin is heaviest.
+  is_rough: Bool,   // Whether that's so short that it's warned of.
+  twin_of: Int?,    // The pattern before it, if that has the same pitch.
 }
 
 pub type Study {
@@ -40,13 +41,16 @@ pub type Study {
   }
   claim every blend in @blends { blend.has_just_the_moving(@spectrum.patterns) }
 
-  // An aim's miss is that of the drum in the table, and it's met only with no warning.
+  // An aim's miss is that of the drum in the table. It's unsure just if its pattern's waves are
+  // under 18 steps long, as they are wherever there's a warning.
+  claim every entry in @entries {
+    if entry.is_rough { entry.wave_steps < 18.0 }
+  }
   claim every outcome in @outcomes {
     outcome.aim.number <= @entries.size
       and outcome.cents == outcome.aim.rounded_miss(listed_pitches(@entries))
-      and (outcome.verdict is :unsure) == @entries[outcome.aim.number - 1].is_rough
-      and (outcome.verdict is :met)
-        == (-5 <= outcome.cents <= 5 and not @entries[outcome.aim.number - 1].is_rough)
+      and (outcome.verdict is :unsure) == (@entries[outcome.aim.number - 1].wave_steps < 18.0)
+      and (outcome.verdict is :met) == (-5 <= outcome.cents <= 5 and outcome.verdict is not :unsure)
   }
 
 fn listed_pitches(entries: [Entry]) -> List<F64> { entries.map(listed => listed.hertz) }
@@ -82,8 +86,7 @@ pub fn Study.new(
   }
 
   spectrum = Spectrum.solve(drum, patterns_to_solve(listed), points)
-  resolved_hertz = membrane.highest_resolved_hertz(drum, spectrum.grid)
-  entries = List.filled_by(listed, index => entry(spectrum, index, resolved_hertz))
+  entries = List.filled_by(listed, index => entry(drum, spectrum, index))
   wanted = if pitches.is_empty() {
     natural_pitches(entries)
   } else {
@@ -91,7 +94,8 @@ pub fn Study.new(
   }
 
   blends = wanted.map(hertz => Blend(spectrum, hertz))
-  outcomes = aims.map(aim => aim.outcome(listed_pitches(entries), entries[aim.number - 1].is_rough))
+  outcomes =
+    aims.map(aim => aim.outcome(listed_pitches(entries), entries[aim.number - 1].wave_steps))
   Study { drum, spectrum, entries, blends, outcomes }
 }
 
@@ -156,16 +160,18 @@ fn checked_hertz(pitch: Pitch, entries: [Entry]) -> F64 {
   hertz
 }
 
-fn entry(spectrum: Spectrum, index: Size, resolved_hertz: F64) -> Entry {
+fn entry(drum: Drum, spectrum: Spectrum, index: Size) -> Entry {
   pattern = spectrum.patterns[index]
   has_twin = index > 0 and pattern.hertz <= spectrum.patterns[index - 1].hertz * same_pitch
+  wave_steps = membrane.wave_steps(drum, spectrum.grid, pattern.hertz)
   Entry {
     number: index + 1,
     hertz: pattern.hertz,
     ratio: spectrum.ratio(pattern.hertz),
     regions: regions.count(spectrum.grid, pattern.shape),
     is_driven: pattern.is_driven(),
-    is_rough: pattern.hertz > resolved_hertz,
+    wave_steps,
+    is_rough: wave_steps < membrane.min_wave_steps,
     twin_of: if has_twin { index } else { none },
   }
 }

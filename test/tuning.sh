@@ -34,7 +34,7 @@ cmp open/paths chosen/paths
 printf '%s\n' 'circle 30000' 'tension 0..1000000' 'weight 0 0 0..1000000 9000' \
   'weight 5000 0 0..1000000 4000' 'weight 0 7000 0..1000000 3000' 'drive 40 15' > huge.drum
 "$PROGRAM" huge.drum -n 5 --grid 2000 --aim 1=20 --aim 2=1.5x --aim 4=2.3x --aim 5=2.6x > out
-[ "$(grep -c '+0 cents, met' out)" = 4 ]
+[ "$(sed -n 's/.*: +0 cents, //p' out | tr '\n' ' ')" = 'met unsure unsure unsure ' ]
 
 # A finer grid settles an aim that's unsure on the usual one.
 printf '%s\n' 'circle 356' 'weight 0 0 10 40' 'drive 0 0' 'tension 3151' > head.drum
