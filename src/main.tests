@@ -881,3 +881,56 @@ test "an aim that the grid can't settle is unsure, though its pattern isn't warn
     )
   })
 }
+
+test "a round drum's pattern keeps its regions beside one of rings" with scenarios {
+  with_tool(() => {
+    write_file("head.drum", "circle 356\nweight 0 0 11.7 200\ndrive 125 50\n")
+    expect run_command("head.drum -p 1x").stdout == """
+      pattern  ratio     Hz  regions  at the drive
+            1  1.000  159.6        1  moves
+            2  1.709  272.7        2  moves
+            3  1.709  272.7        2  still         same pitch as 2
+            4  2.430  387.8        4  moves
+            5  2.430  387.8        4  moves         same pitch as 4
+            6  2.572  410.3        2  moves
+            7  3.170  505.8        6  moves
+            8  3.170  505.8        6  still         same pitch as 7
+            9  3.327  530.9        4  moves
+           10  3.327  530.9        4  still         same pitch as 9
+           11  3.923  625.9        8  moves
+           12  3.924  626.2        8  moves         same pitch as 11
+
+      driven at Hz  ratio  strongest patterns
+             159.6  1.000  1 (100%)
+
+      """
+  })
+}
+
+test "a round drum's patterns with one and three still diameters keep their regions"
+    with scenarios {
+  with_tool(() => {
+    write_file("head.drum", "circle 356\nweight 0 0 12.6 60\nweight 0 0 16.9 40\ndrive 0 0\n")
+    expect run_command("head.drum").stdout == """
+      pattern  ratio     Hz  regions  at the drive
+            1  1.000  81.47        1  moves
+            2  2.648  215.7        2  still
+            3  2.648  215.7        2  still         same pitch as 2
+            4  3.630  295.7        2  moves
+            5  4.343  353.8        4  still
+            6  4.345  354.0        4  still         same pitch as 5
+            7  4.633  377.5        4  still
+            8  4.633  377.5        4  still         same pitch as 7
+            9  4.728  385.2        3  moves
+           10  5.922  482.5        6  still
+           11  5.922  482.5        6  still         same pitch as 10
+           12  5.942  484.1        6  still
+
+      driven at Hz  ratio  strongest patterns
+             81.47  1.000  1 (100%)
+             295.7  3.630  4 (100%)
+             385.2  4.728  9 (100%)
+
+      """
+  })
+}

@@ -242,3 +242,30 @@ test "the picture has the lines that come before the tables, above the sand and 
     expect bottom < figure.on_page(study.drum.outline.high).1 - 4.0
   }
 }
+
+// The separate patches of one color in a pattern's drawing, with both colors counted.
+fn patches(figure: viewer.Figure, grid: Grid) -> Int {
+  ["#ff9a4d", "#4db2ff"].sum(color => {
+    palest = figure.tags.first_where(tag => tag.get("stroke") == color) else panic("it has layers")
+    rows = palest.strokes().group_by(((start, _)) => start.y)
+    regions.count(grid, grid.nodes.map(node => {
+      row = rows.get(node.at.y) else return 0.0
+      F64(row.count(((start, length)) => start.x + length <= node.at.x < start.x))
+    }))
+  })
+}
+
+test "a round drum's patterns are drawn and captioned with their true regions" {
+  (lines, first, counts) = each(
+    ("circle 356; weight 0 0 11.7 200; drive 125 50", 11, [8, 8][..]),
+    ("circle 356; weight 0 0 12.6 60; weight 0 0 16.9 40; drive 90 0", 10, [6, 6, 6][..]),
+    ("circle 254; weight 0 0 0.9 53; drive 0 0", 7, [4, 4, 6, 6][..]),
+  )
+  study = Study(drum_of(lines), 12, 10_000, [])
+  figures = viewer.figures(svg(study, [], "drum"))[first - 1..][..counts.size]
+  drawn = figures.map(figure => patches(figure, study.spectrum.grid))
+  expect drawn.sorted() == counts
+  for i, figure in figures {
+    expect figure.captions()[1].ends_with(", {drawn[i]} regions")
+  }
+}
