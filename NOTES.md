@@ -32,8 +32,11 @@
   rings. Where the grid mixes rings with another pattern, the rings are listed at the pitch of the mix
   that had the most of them. So its pitches are the same wherever it's driven. An `ellipse` whose width
   and height are the same number is a `circle`.
-- A region is moving if it isn't motionless, by the same 1%. Two that are joined only by a bridge
-  with under a tenth of the weaker one's motion count as two, as the sand shows them.
+- On any `circle` with every weight at 0 0, the grid's mixes of patterns are parted in the same way,
+  wherever it's driven. So of two patterns at nearly one pitch, either may be listed first. The regions
+  and the drawing of one that isn't warned of are those of the true pattern, found along the radius.
+- A region is moving if it isn't motionless, by the same 1%. On other drums, two that are joined only by
+  a bridge with under a tenth of the weaker one's motion count as two, as the sand shows them.
 - Half as many patterns again as are listed, and four more, are solved for and blended, with up to
   five others at the same pitch as the last. So a blend may name one that isn't listed.
 - The sand also gets all the patterns above the solved ones. They count together, each by its motion

@@ -131,6 +131,13 @@ pattern that is motionless in theory over the 1% that counts as moving. That inc
 that's traced, but an `ellipse` of equal width and height counts as a `circle`. A finer `--grid`
 lessens the error.
 
+On a `circle` with every weight at 0 0, wherever it's driven, a pattern with m still diameters and s
+bands has 2 × m × s regions, or s if m is 0, less any that are motionless. The table and the picture
+agree with that for every pattern that isn't warned of. On every other drum, even a round one that's
+traced, regions are counted on the grid. It can mix patterns whose pitches are within a few percent, or
+join two regions where still lines nearly cross, so a count can be wrong with no warning. A finer
+`--grid` makes that rarer, but patterns with exactly one pitch have no single right count.
+
 The sand follows the skin's whole motion at any pitch, with all the patterns above the solved ones, so
 you needn't raise `-n` for it. Only a solved pattern that's motionless at the driving spot is left out.
 The printed shares are those of the solved patterns. Sand lies wherever the skin moves too little to
@@ -198,6 +205,8 @@ It's proved that neither check can be skipped.
   On the same drum, a pitch whose aim isn't `unsure` is within 10 cents of theory.
 - That just the rings of a centered `circle` move, and that none of them is dropped: against theory,
   with paste of many sizes, on many grids.
+- The regions of a `circle` whose weights are at 0 0: against theory, with paste of many sizes, on many
+  grids. For a few such drums, the patches in the picture's drawings are counted too.
 - That the sand goes by the whole motion: against theory on a round drum, and on small grids against
   a solution that uses no patterns, for random outlines, weights, drives and pitches.
 - The tuning's promise, on random drums and aims. On small ranges and grids, the choice is also

@@ -39,11 +39,13 @@ pub fn Drum.wave_speed(self) -> F64 {
   (@tension / kilograms_per_square_meter).sqrt() * micrometers_per_meter
 }
 
-// Whether it's a circle with its driving spot and every weight at its center, which is 0 0.
-pub fn Drum.is_concentric(self) -> Bool {
-  center = Point { x: 0, y: 0 }
-  @is_circle and @drive == center and @weights.all(patch => patch.center == center)
-}
+const center = Point { x: 0, y: 0 }
+
+// Whether it's a circle with every weight at its center.
+pub fn Drum.is_round(self) -> Bool { @is_circle and @weights.all(patch => patch.center == center) }
+
+// Whether its driving spot is there too.
+pub fn Drum.is_concentric(self) -> Bool { @is_round() and @drive == center }
 
 // In the file's order. The drum has the amount that's chosen from each.
 pub fn Drum.ranges(self) -> List<Range> {

@@ -5,7 +5,7 @@ import ./solver { add_multiple }
 
 // A matrix that's zero but for its diagonal and the entries next to it. `beside[i]` links row i to
 // the one before.
-pub type Tridiagonal { diagonal: List<F64>, beside: List<F64> }
+pub data Tridiagonal { diagonal: List<F64>, beside: List<F64> }
 
 // Takes the lower half of a matrix by rows, and keeps its eigenvalues (Householder's reflections).
 pub fn Tridiagonal.new(take rows: List<List<F64>>) -> Tridiagonal {
@@ -66,4 +66,28 @@ fn Tridiagonal.count_above(self, value: F64) -> Int {
   }
 
   count
+}
+
+// The eigenvector for one of its eigenvalues. Each solution for a value that's so near it leaves
+// little of any other (inverse iteration).
+pub fn Tridiagonal.vector_for(self, value: F64) -> List<F64> {
+  shifted = Tridiagonal { ..self, diagonal: @diagonal.map(entry => entry - value * (1.0 - 1e-8)) }
+  var vector = List.filled(@diagonal.size, 1.0)
+  for _ in 0..3 { shifted.solve(edit vector) }
+  vector
+}
+
+// Turns the right side into the solution.
+pub fn Tridiagonal.solve(self, edit values: [F64]) {
+  var pivots = copy @diagonal
+  for i in 1..values.size {
+    factor = @beside[i] / pivots[i - 1]
+    pivots[i] -= factor * @beside[i]
+    values[i] -= factor * values[i - 1]
+  }
+
+  for i in reverse 0..values.size {
+    values[i] /= pivots[i]
+    if i > 0 { values[i - 1] -= @beside[i] * values[i] }
+  }
 }

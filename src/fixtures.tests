@@ -52,8 +52,8 @@ pub fn solve(lines: Str, count: Int, points: Int) -> Spectrum {
 }
 
 // The greatest motion in each band of the usual skin, 400 mm across with a weight in its middle, at
-// this pitch and with so many still diameters. It uses no grid: it follows the wave equation outward
-// in the logarithm of the radius.
+// this pitch and with so many still diameters. It uses no grid: it follows the wave equation
+// outward in the logarithm of the radius.
 fn round_bands(hertz: F64, diameters: Int, grams: F64, width_mm: F64) -> List<F64> {
   edge = width_mm / 2000.0
   rings = [(edge / 100.0, edge, 0.26 + grams / 1000.0 / (pi * edge * edge)), (edge, 0.2, 0.26)]

@@ -2,6 +2,7 @@
 // or has still lines that cross at the center. A square grid can't tell four or eight such lines
 // from none, so it mixes those patterns with rings that are near in pitch. This module parts them
 // again.
+import ./eigenvalues { Tridiagonal }
 import ./grid { Grid }
 import ./solver { add_multiple }
 import ./spectrum { overlap }
@@ -17,23 +18,27 @@ pub fn separate(edit shapes: [List<F64>], grid: Grid, masses: [F64]) -> List<Int
   rings = find(shapes, grid, masses)
   for (index, ring) in rings { shapes[index] = ring }
 
-  // What's left of two mixes may overlap too, so each is made independent of all that are done.
+  // This takes out the rings above the solved patterns too, so that the sand gets all of those.
   positions = rings.map(((index, _)) => index)
-  var done = copy positions
-  for index in 0..shapes.size {
-    if positions.has(index) { continue }
-
-    // This takes out the rings above the solved patterns too, so that the sand gets all of those.
+  others = List.filled_by(shapes.size, index => index).filter(index => not positions.has(index))
+  for index in others {
     add_multiple(edit shapes[index], -1.0, round_part(shapes[index], grid, masses))
-    for earlier in done {
+  }
+
+  // What's left of two mixes may overlap too.
+  make_independent(edit shapes, positions + others, masses)
+  positions
+}
+
+// Goes through the shapes in this order, and takes out of each what it has of the earlier ones.
+pub fn make_independent(edit shapes: [List<F64>], order: [Int], masses: [F64]) {
+  for done, index in order {
+    for earlier in order[..done] {
       shapes.edit_two(earlier, index, (edit unit, edit shape) => remove(unit, edit shape, masses))
     }
 
     normalize(edit shapes[index], masses)
-    done.push(index)
   }
-
-  positions
 }
 
 // Returns each ring, with the position of the shape that has the most of it.
@@ -72,29 +77,14 @@ fn round_part(shape: [F64], grid: Grid, masses: [F64]) -> List<F64> {
     heights[step + 1] += masses[node] * outer * shape[node]
     diagonal[step] += masses[node] * inner * inner
     diagonal[step + 1] += masses[node] * outer * outer
-    beside[step] += masses[node] * inner * outer
+    beside[step + 1] += masses[node] * inner * outer
   }
 
-  solve_tridiagonal(diagonal, beside, edit heights)
+  Tridiagonal { diagonal, beside }.solve(edit heights)
   places.map(((step, outer)) => (1.0 - outer) * heights[step] + outer * heights[step + 1])
 }
 
-// Turns the right side into the solution. `beside[i]` links i and i + 1, in both of their
-// equations.
-fn solve_tridiagonal(take diagonal: List<F64>, beside: [F64], edit values: [F64]) {
-  for i in 1..values.size {
-    factor = beside[i - 1] / diagonal[i - 1]
-    diagonal[i] -= factor * beside[i - 1]
-    values[i] -= factor * values[i - 1]
-  }
-
-  for i in reverse 0..values.size {
-    values[i] /= diagonal[i]
-    if i > 0 { values[i - 1] -= beside[i - 1] * values[i] }
-  }
-}
-
-fn normalize(edit shape: [F64], masses: [F64]) {
+pub fn normalize(edit shape: [F64], masses: [F64]) {
   length = overlap(shape, shape, masses).sqrt()
   for edit motion in shape { motion /= length }
 }

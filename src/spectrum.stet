@@ -2,6 +2,7 @@
 import ./blend { damping }
 import ./drum { Drum }
 import ./grid { Grid }
+import ./ideal { Ideal }
 import ./jacobi { Eigenpair }
 import ./membrane
 import ./rings
@@ -21,9 +22,10 @@ const min_eigenvalue = 1000.0 * solver.rounding_error
 
 pub data Pattern {
   hertz: F64,
-  shape: List<F64>,  // How far each node moves. The greatest motion, up or down, is 1.
-  at_drive: F64,     // How far the driving spot moves, on that scale.
-  moving_mass: F64,  // The sum of each node's mass times the square of its motion.
+  shape: List<F64>,      // How far each node moves. The greatest motion, up or down, is 1.
+  at_drive: F64,         // How far the driving spot moves, on that scale.
+  moving_mass: F64,      // The sum of each node's mass times the square of its motion.
+  ideal: Ideal? = none,  // Which of a round drum's true patterns it is.
 }
 
 // A grid never gives an exact zero, so less than 1% of a pattern's greatest motion counts as still.
@@ -54,6 +56,12 @@ pub fn Spectrum.solve(drum: Drum, count: Int, points: Int) -> Spectrum {
   grid = grid_for(drum, count, points)
   masses = membrane.masses(drum, grid)
   var pairs = lowest_pairs(grid, masses, count)
+  ideals: List<Ideal?> = if drum.is_round() {
+    ideal.unmix(edit pairs, drum, grid, masses)
+  } else {
+    pairs.map(_ => none)
+  }
+
   face_the_drive(edit pairs, shape => grid.sample(shape, drum.drive))
 
   // Only rings move at the center of a round drum, whatever the grid's error leaves there.
@@ -65,6 +73,7 @@ pub fn Spectrum.solve(drum: Drum, count: Int, points: Int) -> Spectrum {
       hertz: membrane.hertz(drum, grid, pairs[i].value),
       at_drive: if can_move.has(i) { grid.sample(shape, drum.drive) } else { 0.0 },
       moving_mass: overlap(shape, shape, masses),
+      ideal: ideals[i],
       shape,
     }
   })
@@ -169,7 +178,7 @@ fn face_the_drive(edit pairs: [Eigenpair], at_drive: fn([F64]) -> F64) {
   }
 }
 
-fn scaled_to_peak(shape: [F64]) -> List<F64> {
+pub fn scaled_to_peak(shape: [F64]) -> List<F64> {
   peak = shape.max_by(motion => motion.abs()) else panic("a grid has nodes")
   shape.map(motion => motion / peak)
 }

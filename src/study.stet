@@ -168,7 +168,7 @@ fn entry(drum: Drum, spectrum: Spectrum, index: Size) -> Entry {
     number: index + 1,
     hertz: pattern.hertz,
     ratio: spectrum.ratio(pattern.hertz),
-    regions: regions.count(spectrum.grid, pattern.shape),
+    regions: pattern.ideal?.regions() else regions.count(spectrum.grid, pattern.shape),
     is_driven: pattern.is_driven(),
     wave_steps,
     is_rough: wave_steps < membrane.min_wave_steps,
