@@ -96,3 +96,23 @@ test "a long, bent valley with an almost level floor is followed down before the
 
   expect found == target[..]
 }
+
+type Millions = Int where 1 <= it <= 99
+type Tenths = Int where 5 <= it <= 20
+
+// The misfit changes 1,000 times as fast across the valley as along it, so steps of one paste at a
+// time would take millions of samples to get down.
+test "a descent soon gets down a narrow valley, whichever way it slants" (
+  start: [Millions; 3],
+  target: [Millions; 3],
+  slant: [Tenths; 2],
+) {
+  spans = [up_to(100_000_000), up_to(100_000_000), up_to(100_000_000)]
+  found = descend(spans, start.map(part => part * 1_000_000), amounts => {
+    [x, y, z] =
+      [0, 1, 2].map(i => F64(amounts[i]) / 1e6 - F64(target[i]))[..] else panic("there are three")
+    sample_of([1000.0 * x + 100.0 * (F64(slant[0]) * y + F64(slant[1]) * z), y, z])
+  })
+
+  for i in 0..3 { expect (F64(found[i]) / 1e6).is_near(F64(target[i]), 3.0) }
+}
