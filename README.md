@@ -107,7 +107,8 @@ The choices are the whole N/m, or hundredths of a gram, in a range, with its end
 command looks all over the ranges for the least sum of squared misses, and on a tie for less paste. A
 search can't try everything, so it promises just this: **no other tension does better, nor does one
 step of one weight with the tension chosen again.** More ranges, and aims at higher patterns, take
-longer: three weights and an aim at pattern 30 take about half a minute.
+longer. On four cores, three weights with aims among the first dozen patterns take about 5 seconds and
+seldom over 15, even if the layers have nearly one width. An aim at pattern 30 takes about half a minute.
 
 It exits with 2 for a malformed aim, two aims for one pattern, or a ratio for pattern 1. It exits with
 1 for an aim above `-n`, fewer aims than ranges, or a range of tension when every aim is a ratio. So it
@@ -210,7 +211,7 @@ It's proved that neither check can be skipped.
 - That the sand goes by the whole motion: against theory on a round drum, and on small grids against
   a solution that uses no patterns, for random outlines, weights, drives and pitches.
 - The tuning's promise, on random drums and aims. On small ranges and grids, the choice is also
-  compared with trying every one.
+  compared with trying every one. A script times three layers of nearly one width.
 - That the saved drum, or the chosen lines copied into the file, give the same misses, tables, sand
   and sound.
 - The ratios, the counts of regions, the blends, that sand gathers on its own pitch's still lines, and

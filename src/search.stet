@@ -187,9 +187,9 @@ pub fn descend<E>(
   start: [Int],
   sample: pure fn([Int]) -> Sample fails E,
 ) -> List<Int> {
-  var samples = Samples(), best = copy start, stride = 1
+  var samples = Samples(), best = copy start, stride = 1, trail = List<List<Int>>()
   loop {
-    var wanted: List<List<Int>> = [best]
+    var wanted = [best] + leaps(spans, trail, best)
     for i, span in spans {
       wanted.push(replaced(best, i, max(best[i] - stride, span.low)))
       wanted.push(replaced(best, i, min(best[i] + stride, span.high)))
@@ -199,6 +199,22 @@ pub fn descend<E>(
     next = best_of(samples)
     if next == best and stride == 1 { return best }
     stride = if next == best { stride / 2 } else { stride * 2 }
+    if next != best { trail.push(best) }
     best = next
   }
+}
+
+// Steps of one paste at a time can only zigzag down a narrow, slanted valley, but together they
+// point along it. These go on as far again as the last 2, 4, 8 and more moves went.
+fn leaps(spans: [Span], trail: [List<Int>], best: [Int]) -> List<List<Int>> {
+  var found = List<List<Int>>(), moves = 2
+  while moves <= trail.size {
+    from = trail[trail.size - moves]
+    found.push(
+      List.filled_by(spans.size, i => (2 * best[i] - from[i]).clamp(spans[i].low, spans[i].high))
+    )
+    moves *= 2
+  }
+
+  found
 }

@@ -65,7 +65,9 @@ fn Job.best_paste(self) -> List<Int> {
   if spans.is_empty() { return [] }
   var model = @trusted_model(spans)
   loop {
-    proposed = search.explore(spans, paste => @sample(@estimated(model, paste)))
+    // Exploring may stop well short of a valley's lowest point, so the model goes on down it too.
+    likely = search.explore(spans, paste => @sample(@estimated(model, paste)))
+    proposed = search.descend(spans, likely, paste => @sample(@estimated(model, paste)))
     if @teach(edit model, proposed) < max_final_error {
       return search.descend(spans, proposed, paste => @sample(@solved(paste)))
     }
