@@ -15,6 +15,9 @@ pub const rounding_error = 1e-13
 
 const tolerance = 1e-8
 
+// Stand-ins only move sand, and each makes up for some of the error in the last.
+const stand_in_tolerance = 1e-4
+
 // A round may favor one direction over another by this much, and still leave ten digits of both.
 const max_gain = 1e6
 const max_degree = 4096
@@ -92,19 +95,23 @@ fn new_part(vector: [F64], known: [List<F64>], block: [List<F64>]) -> List<F64>?
 // The vector that the matrix turns into `product`, by conjugate gradients. Scaling each row by its
 // diagonal keeps a heavy weight from slowing them.
 fn divide(matrix: [Row], product: [F64]) -> List<F64> {
-  var vector = List.filled(matrix.size, 0.0), residual = copy product
-  var heading = List.filled_by(matrix.size, i => residual[i] / matrix[i].diagonal)
-  var error = math.dot(residual, heading)
-  good_enough = tolerance.powi(2) * error
+  scales = matrix.map(row => 1.0 / row.diagonal)
+  var vector = List.filled(matrix.size, 0.0), change = copy vector, residual = copy product
+  var scaled = List.filled_by(matrix.size, i => scales[i] * residual[i]), heading = copy scaled
+  var error = math.dot(residual, scaled)
+  good_enough = stand_in_tolerance.powi(2) * error
   while error > good_enough {
-    change = multiply(matrix, heading)
+    for i, row in matrix { change[i] = row.times(i, heading) }
     step = error / math.dot(heading, change)
-    add_multiple(edit vector, step, heading)
-    add_multiple(edit residual, -step, change)
-    var next = List.filled_by(matrix.size, i => residual[i] / matrix[i].diagonal)
-    last_error = replace(edit error, math.dot(residual, next))
-    add_multiple(edit next, error / last_error, heading)
-    heading = next
+    for i in 0..matrix.size {
+      vector[i] += step * heading[i]
+      residual[i] -= step * change[i]
+      scaled[i] = scales[i] * residual[i]
+    }
+
+    last_error = replace(edit error, math.dot(residual, scaled))
+    kept = error / last_error
+    for i in 0..matrix.size { heading[i] = scaled[i] + kept * heading[i] }
   }
 
   vector
