@@ -1,7 +1,6 @@
 // The true patterns of a circle whose weights are all at its center. Each has some still diameters,
 // and a motion along the radius that takes no grid to find. A square grid mixes such patterns when
 // their pitches are close, which joins or splits their regions. This module parts them again.
-import arrays
 import math { pi }
 import parallel
 import ./drum { Drum }
@@ -36,7 +35,7 @@ pub fn Ideal.regions(self) -> Int {
 
 // The motion to draw at each node, with the pattern turned to lie as `shape` does.
 pub fn Ideal.drawn_like(self, grid: Grid, shape: [F64]) -> List<F64> {
-  [x, y] = arrays.map([0.0, pi / 2.0], phase => math.dot(@at_nodes(grid, phase), shape))
+  (x, y) = (math.dot(@at_nodes(grid, 0.0), shape), math.dot(@at_nodes(grid, pi / 2.0), shape))
   motions = @at_nodes(grid, y.atan2(x))
 
   // Where still lines cross, two regions that move alike can have cells side by side. The weaker
@@ -104,8 +103,8 @@ fn hoop_mass(drum: Drum, hoop: Int, width: F64, grid: Grid) -> F64 {
   area / (2.0 * pi) / F64(grid.spacing).powi(2)
 }
 
-// The problem in symmetric form. The spring between two hoops is as stiff as their border is long,
-// and the one to the rim is half as long, so twice that.
+// The problem in symmetric form. The spring across a border is as stiff as that border is long. The
+// rim is only half a hoop away, so its spring is twice as stiff.
 fn hoop_matrix(masses: [F64], diameters: Int) -> Tridiagonal {
   Tridiagonal {
     diagonal: List.filled_by(masses.size, i => {
@@ -168,6 +167,6 @@ fn find_mixes(pairs: [Eigenpair], drum: Drum, grid: Grid, masses: [F64]) -> List
     })
   })
 
-  // Any other lies mostly above the solved patterns.
+  // One that the solved shapes have less than half of lies above them.
   found.flat_map(both => both.filter(mix => math.dot(mix.amounts, mix.amounts) > 0.5))
 }
