@@ -59,7 +59,7 @@ fn find(shapes: [List<F64>], grid: Grid, masses: [F64]) -> List<(Int, List<F64>)
 
 // The nearest shape that depends only on the distance from the center, by least squares. It has a
 // height at each whole grid step from there, and is straight in between.
-fn round_part(shape: [F64], grid: Grid, masses: [F64]) -> List<F64> {
+pub fn round_part(shape: [F64], grid: Grid, masses: [F64]) -> List<F64> {
   distances = grid.nodes.map(node => F64(node.at.x).hypot(F64(node.at.y)) / F64(grid.spacing))
   last = distances.max()?.to_int() else panic("a grid has nodes")
 

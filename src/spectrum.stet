@@ -137,7 +137,9 @@ pub fn Spectrum.stand_ins(self, drum: Drum, highest_hertz: F64) -> List<Pattern>
       hertz: membrane.hertz(drum, @grid, pair.value),
       at_drive: @grid.sample(shape, drum.drive),
       moving_mass: overlap(shape, shape, @masses),
-      shape,
+
+      // Of the higher patterns too, only rings move at the center of a round drum.
+      shape: if drum.is_concentric() { rings.round_part(shape, @grid, @masses) } else { shape },
     }
   })
 }

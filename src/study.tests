@@ -142,6 +142,11 @@ test "whatever the paste, grid and count, just the rings of a centered drum move
   expect_just_rings_to_move(F64(half_grams) / 2.0 + 0.001, F64(width), listed, points)
 }
 
+// So coarse a grid spreads the higher patterns' motion unevenly, by over 1%.
+test "just the rings of a centered drum move, above the solved patterns too" {
+  expect_just_rings_to_move(0.001, 1.0, 8, 470)
+}
+
 // Here the third pattern of rings passes a pair with four still diameters, so the grid mixes them
 // in every proportion. With 5 listed, the solved patterns end among the three.
 test "just the rings of a centered drum move, as more paste takes one past another pattern" {
