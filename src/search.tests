@@ -114,5 +114,10 @@ test "a descent soon gets down a narrow valley, whichever way it slants" (
     sample_of([1000.0 * x + 100.0 * (F64(slant[0]) * y + F64(slant[1]) * z), y, z])
   })
 
-  for i in 0..3 { expect (F64(found[i]) / 1e6).is_near(F64(target[i]), 3.0) }
+  // It may end wherever no single step gains. That's within 3 million steps for the last two
+  // pastes, and the first makes up for them.
+  [x, y, z] =
+    [0, 1, 2].map(i => F64(found[i]) / 1e6 - F64(target[i]))[..] else panic("there are three")
+  expect y.abs() <= 3.0 and z.abs() <= 3.0
+  expect (x + (F64(slant[0]) * y + F64(slant[1]) * z) / 10.0).is_near(0.0, 1e-5)
 }
