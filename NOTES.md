@@ -1,7 +1,6 @@
 # Notes
 
 ## Open questions
-
 - **Should a pattern that barely moves at the driving spot stay out of the sand?** Rules 3 and 5 clash
   for a drive within a millimeter or two of the rim, where even the lowest pattern has under 1% of its
   motion. Rule 3 comes first, as the ticket says, so there the sand can still show a false line.
@@ -65,7 +64,8 @@
   small and heavy for the grid isn't refused. Rule 5, and the rule that just rings move, can't be
   relied on from that pattern up.
 - The picture is saved first, then the tuned drum, and then the sound. If one is refused or can't be
-  saved, the run ends there, and those before it stay. None may replace another.
+  saved, the run ends there, and those before it stay. None may replace another. Only the refusal to
+  replace the drum file comes before them all, and before any tuning.
 - An output isn't saved over a file of the drum file's size that can't be read, since it may be a copy.
 - A drum with a range, whose picture is `NAME.svg` in any case of letters, is saved beside it as
   `NAME.tuned.drum`, whatever the verdicts. It replaces an earlier one, and is never left half written.

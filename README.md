@@ -140,9 +140,10 @@ join two regions where still lines nearly cross, so a count can be wrong with no
 `--grid` makes that rarer, but patterns with exactly one pitch have no single right count.
 
 The sand follows the skin's whole motion at any pitch, with all the patterns above the solved ones, so
-you needn't raise `-n` for it. Only a solved pattern that's motionless at the driving spot is left out.
-The printed shares are those of the solved patterns. Sand lies wherever the skin moves too little to
-lift it, so a line is broad where the motion is weak, as it is far from the drive at a low pitch.
+you needn't raise `-n` for it. Only a solved pattern that's motionless at the driving spot is left out,
+which can still give a false line if that spot is within a millimeter or two of the rim. The printed
+shares are those of the solved patterns. Sand lies wherever the skin moves too little to lift it, so a
+line is broad where the motion is weak, as it is far from the drive at a low pitch.
 
 Huge weights slow the solver: one of 10,000 times the skin's mass takes about 20 seconds, and ten
 times that takes a minute or more.
