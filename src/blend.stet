@@ -1,12 +1,10 @@
 // How the skin moves when it's driven at one pitch: a sum of its patterns, in which each counts for
 // more the nearer its own pitch is, and the more it moves at the driving spot.
+import ./algebra { add_multiple }
 import ./grid { Grid }
+import ./membrane { damping }
 import ./outline { Point }
-import ./solver { add_multiple }
 import ./spectrum { Pattern, Spectrum }
-
-// The loss factor of the skin. Without any, a blend at a natural pitch would be infinite.
-pub const damping = 0.004
 
 // How much of a pattern moves in step with the drive, and how much a quarter of a cycle behind it.
 pub data Ingredient { index: Size, in_step: F64, behind: F64 }

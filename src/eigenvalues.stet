@@ -1,7 +1,7 @@
 // Single eigenvalues of a small symmetric matrix. With no vectors to find, this is many times
 // quicker than Jacobi's rotations.
 import math
-import ./solver { add_multiple }
+import ./algebra { add_multiple }
 
 // A matrix that's zero but for its diagonal and the entries next to it. `beside[i]` links row i to
 // the one before.
@@ -13,7 +13,7 @@ pub fn Tridiagonal.new(take rows: List<List<F64>>) -> Tridiagonal {
   while rows.pop() is some(row) {
     last = rows.size
     diagonal[last] = row[last]
-    length = math.dot(row[..last], row[..last]).sqrt()
+    length = algebra.length(row[..last])
     if length == 0.0 { continue }
 
     // This mirror turns the rest of the row onto its last entry.

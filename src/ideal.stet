@@ -3,15 +3,14 @@
 // their pitches are close, which joins or splits their regions. This module parts them again.
 import math { pi }
 import parallel
+import ./algebra { add_multiple, make_independent, normalize, overlap, scaled_to_peak }
 import ./drum { Drum }
 import ./eigenvalues { Tridiagonal }
 import ./grid { Grid }
 import ./jacobi { Eigenpair }
 import ./membrane
 import ./outline { Point, micrometers_per_meter }
-import ./rings
-import ./solver { add_multiple }
-import ./spectrum { is_moving, overlap }
+import ./regions { is_moving }
 
 // The radius is cut into thin hoops, with about this many to a grid step.
 const hoops_per_step = 8.0
@@ -83,7 +82,7 @@ fn patterns_below(highest_hertz: F64, drum: Drum, grid: Grid) -> List<Ideal> {
 
       var heights = matrix.vector_for(value)
       for i, edit height in heights { height /= masses[i].sqrt() }
-      found.push(Ideal { hertz, diameters, heights: spectrum.scaled_to_peak(heights), hoop_width })
+      found.push(Ideal { hertz, diameters, heights: scaled_to_peak(heights), hoop_width })
     }
 
     diameters += 1
@@ -145,7 +144,7 @@ pub fn unmix(edit pairs: [Eigenpair], drum: Drum, grid: Grid, masses: [F64]) -> 
   }
 
   order = List.filled_by(pairs.size, index => index).sorted_by(index => ideals[index] is none)
-  rings.make_independent(edit shapes, order, masses)
+  make_independent(edit shapes, order, masses)
   for index, shape in take shapes { pairs[index].vector = shape }
   ideals
 }
@@ -157,7 +156,7 @@ fn find_mixes(pairs: [Eigenpair], drum: Drum, grid: Grid, masses: [F64]) -> List
   found = parallel.map(patterns_below(highest_hertz, drum, grid), ideal => {
     [0.0, pi / 2.0][..if ideal.diameters == 0 { 1 } else { 2 }].map(phase => {
       var shape = ideal.at_nodes(grid, phase)
-      rings.normalize(edit shape, masses)
+      normalize(edit shape, masses)
       amounts = List.filled_by(pairs.size, i => {
         is_near = max(pitches[i] / ideal.hertz, ideal.hertz / pitches[i]) < near_pitch
         if is_near { overlap(shape, pairs[i].vector, masses) } else { 0.0 }

@@ -6,6 +6,9 @@ import ./grid { Grid, Node }
 import ./outline { Point, micrometers_per_meter }
 import ./solver { Row }
 
+// The loss factor of the skin. Without any, a blend at a natural pitch would be infinite.
+pub const damping = 0.004
+
 // A short arm to the rim is a stiff one.
 fn stiffness(node: Node) -> F64 {
   node.arms.sum(arm => match arm {

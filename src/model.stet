@@ -4,11 +4,11 @@
 // row for each shape that it knows, and not for each node.
 import math
 import parallel
+import ./algebra { add_multiple, overlap }
 import ./eigenvalues { Tridiagonal }
 import ./grid { Grid }
 import ./membrane
-import ./solver { Row, add_multiple, multiply }
-import ./spectrum { overlap }
+import ./solver { Row, multiply }
 
 // A shape is known if less than this much of it is new. An eigenvalue's error goes as the square.
 const min_new_share = 1e-4

@@ -1,6 +1,7 @@
 import ./drum { Drum }
 import ./fixtures { drum_of }
 import ./jacobi
+import ./spectrum
 
 fn pasted(left: F64, right: F64) -> Drum {
   drum_of("ellipse 400 280; drive 0 0; weight -60 20 {left} 90; weight 90 -30 {right} 40")

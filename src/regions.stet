@@ -1,6 +1,8 @@
 // The parts of the skin that move as one, with still lines between them.
 import ./grid { Grid }
-import ./spectrum { is_moving }
+
+// A grid never gives an exact zero, so less than 1% of a pattern's greatest motion counts as still.
+pub fn is_moving(motion: F64) -> Bool { motion.abs() >= 0.01 }
 
 pub type Motion = up | down | still
 

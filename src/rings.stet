@@ -2,10 +2,9 @@
 // or has still lines that cross at the center. A square grid can't tell four or eight such lines
 // from none, so it mixes those patterns with rings that are near in pitch. This module parts them
 // again.
+import ./algebra { add_multiple, make_independent, normalize, overlap, remove_overlap }
 import ./eigenvalues { Tridiagonal }
 import ./grid { Grid }
-import ./solver { add_multiple }
-import ./spectrum { overlap }
 
 // A ring may be spread over a few shapes, but one of them has far more of it than this.
 const min_ring_share = 0.1
@@ -30,17 +29,6 @@ pub fn separate(edit shapes: [List<F64>], grid: Grid, masses: [F64]) -> List<Int
   positions
 }
 
-// Goes through the shapes in this order, and takes out of each what it has of the earlier ones.
-pub fn make_independent(edit shapes: [List<F64>], order: [Int], masses: [F64]) {
-  for done, index in order {
-    for earlier in order[..done] {
-      shapes.edit_two(earlier, index, (edit unit, edit shape) => remove(unit, edit shape, masses))
-    }
-
-    normalize(edit shapes[index], masses)
-  }
-}
-
 // Returns each ring, with the position of the shape that has the most of it.
 fn find(shapes: [List<F64>], grid: Grid, masses: [F64]) -> List<(Int, List<F64>)> {
   var rings = List<(Int, List<F64>)>(), parts = shapes.map(shape => round_part(shape, grid, masses))
@@ -48,7 +36,7 @@ fn find(shapes: [List<F64>], grid: Grid, masses: [F64]) -> List<(Int, List<F64>)
       and overlap(parts[index], parts[index], masses) > min_ring_share {
     var ring = copy parts[index]
     normalize(edit ring, masses)
-    for edit part in parts { remove(ring, edit part, masses) }
+    for edit part in parts { remove_overlap(ring, edit part, masses) }
 
     // Otherwise it's only a trace of a ring that lies above the solved patterns.
     if shapes.sum(shape => overlap(ring, shape, masses).powi(2)) > 0.5 { rings.push((index, ring)) }
@@ -82,14 +70,4 @@ pub fn round_part(shape: [F64], grid: Grid, masses: [F64]) -> List<F64> {
 
   Tridiagonal { diagonal, beside }.solve(edit heights)
   places.map(((step, outer)) => (1.0 - outer) * heights[step] + outer * heights[step + 1])
-}
-
-pub fn normalize(edit shape: [F64], masses: [F64]) {
-  length = overlap(shape, shape, masses).sqrt()
-  for edit motion in shape { motion /= length }
-}
-
-fn remove(unit: [F64], edit shape: [F64], masses: [F64]) {
-  amount = overlap(unit, shape, masses)
-  for node, edit motion in shape { motion -= amount * unit[node] }
 }

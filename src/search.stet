@@ -1,7 +1,7 @@
 // Finds the amounts of a few pastes that have the least misfit. Amounts are whole steps, from 1 up.
 import math
 import parallel
-import ./solver { add_multiple }
+import ./algebra { add_multiple, length }
 
 // In cents. Misfits as close as this differ only by rounding.
 const tie = 1e-9
@@ -46,8 +46,6 @@ pub fn corners(spans: [Span]) -> List<List<Int>> {
 // What some amounts give. The misses change smoothly with the amounts, apart from a few kinks, and
 // the misfit is at least their length.
 pub data Sample { misses: List<F64>, misfit: F64 }
-
-pub fn length(misses: [F64]) -> F64 { math.dot(misses, misses).sqrt() }
 
 type Samples = Map<List<Int>, Sample>
 

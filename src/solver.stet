@@ -5,6 +5,7 @@
 import math
 import parallel
 import random
+import ./algebra { add_multiple, length }
 import ./jacobi { Eigenpair }
 
 // A matrix's eigenvalues have to be positive, and below this.
@@ -132,14 +133,6 @@ pub fn lowest_at_most(matrix: [Row], guess: [F64]) -> F64 {
 pub fn multiply(matrix: [Row], vector: [F64]) -> List<F64> {
   List.filled_by(matrix.size, i => matrix[i].times(i, vector))
 }
-
-pub fn add_multiple(edit sum: [F64], factor: F64, vector: [F64]) {
-  require sum.size == vector.size
-
-  for i in 0..sum.size { sum[i] += factor * vector[i] }
-}
-
-fn length(vector: [F64]) -> F64 { math.dot(vector, vector).sqrt() }
 
 fn has_converged(matrix: [Row], pair: Eigenpair) -> Bool {
   var residual = multiply(matrix, pair.vector)

@@ -1,6 +1,6 @@
 // The sound of a tap on the driving spot, heard at that spot.
 import math { tau }
-import ./blend { damping }
+import ./membrane { damping }
 import ./spectrum { Pattern }
 
 const sample_rate = 44_100

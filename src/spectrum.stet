@@ -1,10 +1,11 @@
 // A drum's lowest natural vibrations.
-import ./blend { damping }
+import ./algebra { overlap, scaled_to_peak }
 import ./drum { Drum }
 import ./grid { Grid }
 import ./ideal { Ideal }
 import ./jacobi { Eigenpair }
-import ./membrane
+import ./membrane { damping }
+import ./regions { is_moving }
 import ./rings
 import ./solver
 
@@ -27,9 +28,6 @@ pub data Pattern {
   moving_mass: F64,      // The sum of each node's mass times the square of its motion.
   ideal: Ideal? = none,  // Which of a round drum's true patterns it is.
 }
-
-// A grid never gives an exact zero, so less than 1% of a pattern's greatest motion counts as still.
-pub fn is_moving(motion: F64) -> Bool { motion.abs() >= 0.01 }
 
 pub fn Pattern.is_driven(self) -> Bool { is_moving(@at_drive) }
 
@@ -178,17 +176,6 @@ fn face_the_drive(edit pairs: [Eigenpair], at_drive: fn([F64]) -> F64) {
       jacobi.rotate(edit a.vector, edit b.vector, angle.cos(), -angle.sin())
     })
   }
-}
-
-pub fn scaled_to_peak(shape: [F64]) -> List<F64> {
-  peak = shape.max_by(motion => motion.abs()) else panic("a grid has nodes")
-  shape.map(motion => motion / peak)
-}
-
-pub fn overlap(a: [F64], b: [F64], masses: [F64]) -> F64 {
-  var total = 0.0
-  for node, mass in masses { total += mass * a[node] * b[node] }
-  total
 }
 
 // Two different natural vibrations have nothing of each other in them. A repeat, even upside down,

@@ -1,14 +1,14 @@
 // Chooses an amount from each of a drum's ranges, to bring its patterns nearest to the aims.
 import random
 import ./aim { Aim, cents_per_octave }
+import ./algebra { add_multiple, length }
 import ./drum { Drum }
 import ./grid { Grid }
 import ./jacobi { Eigenpair }
 import ./membrane
 import ./model { Model }
 import ./range { Range }
-import ./search { Sample, Span, length }
-import ./solver { add_multiple }
+import ./search { Sample, Span }
 import ./spectrum
 import ./study { patterns_to_solve }
 
