@@ -5,12 +5,12 @@ import math { pi }
 import parallel
 import ./algebra { add_multiple, make_independent, normalize, overlap, scaled_to_peak }
 import ./drum { Drum }
-import ./eigenvalues { Tridiagonal }
 import ./grid { Grid }
 import ./jacobi { Eigenpair }
 import ./membrane
 import ./outline { Point, micrometers_per_meter }
 import ./regions { is_moving }
+import ./tridiagonal { Tridiagonal }
 
 // The radius is cut into thin hoops, with about this many to a grid step.
 const hoops_per_step = 8.0

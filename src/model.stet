@@ -1,14 +1,14 @@
-// A quick stand-in for the solver, for one skin with any amounts of a few layers of paste. Patterns
+// Quick estimates of one skin's eigenvalues, with any amounts of a few layers of paste. Patterns
 // change smoothly with the paste, so they're very nearly mixes of those that were solved for at a
 // few other amounts. The model finds the best such mixes (Rayleigh-Ritz), with a matrix that has a
 // row for each shape that it knows, and not for each node.
 import math
 import parallel
 import ./algebra { add_multiple, overlap }
-import ./eigenvalues { Tridiagonal }
 import ./grid { Grid }
 import ./membrane
 import ./solver { Row, multiply }
+import ./tridiagonal { Tridiagonal }
 
 // A shape is known if less than this much of it is new. An eigenvalue's error goes as the square.
 const min_new_share = 1e-4

@@ -3,8 +3,8 @@
 // from none, so it mixes those patterns with rings that are near in pitch. This module parts them
 // again.
 import ./algebra { add_multiple, make_independent, normalize, overlap, remove_overlap }
-import ./eigenvalues { Tridiagonal }
 import ./grid { Grid }
+import ./tridiagonal { Tridiagonal }
 
 // A ring may be spread over a few shapes, but one of them has far more of it than this.
 const min_ring_share = 0.1

@@ -1,5 +1,5 @@
-// Single eigenvalues of a small symmetric matrix. With no vectors to find, this is many times
-// quicker than Jacobi's rotations.
+// Symmetric tridiagonal matrices: their eigenvalues, their eigenvectors, and solving equations with
+// them. For a few of a matrix's eigenvalues, this is many times quicker than Jacobi's rotations.
 import math
 import ./algebra { add_multiple }
 
