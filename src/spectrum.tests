@@ -1,5 +1,8 @@
 import math { tau }
-import ./fixtures { Spoke, solve, star_lines }
+import ./fixtures { Spoke, drum_of, solve, star_lines }
+import ./report
+import ./study { Study }
+import ./theory { count_all_below }
 
 // The speed of a wave on the usual skin, in meters per second.
 const speed = (3000.0 / 0.26).sqrt()
@@ -50,6 +53,19 @@ test "a drum with two layers of paste, and its own skin and tension, has the pit
   for i, hertz in [301.66, 571.78, 571.78, 865.22, 865.37, 865.37] {
     expect (found.patterns[i].hertz / hertz).is_near(1.0, 0.004)
   }
+}
+
+test "whatever the weight, a pitch that's listed with no warning is within 3% of the true one" {
+  (grams, width) = (each(0.1, 0.5, 2.0, 10.0, 100.0), each(0.1, 3.0, 12.0, 25.0, 50.0, 120.0))
+  study = Study(drum_of("circle 400; drive 90 0; weight 0 0 {grams} {width}"), 6, 800, [])
+  first_rough = report.text(study).cut_text("Patterns from ").1?.cut(' ').0.to_int() else 7
+  for entry in study.entries[..first_rough - 1] {
+    expect count_all_below(entry.hertz * 0.97, grams, width) < entry.number
+    expect count_all_below(entry.hertz * 1.03, grams, width) >= entry.number
+  }
+
+  // A thin layer of paste needs no warning.
+  if grams / width.powi(2) < 0.0005 { expect first_rough == 7 }
 }
 
 // For each node of the usual skin that swings at this pitch, the pull of its springs less what its
@@ -159,7 +175,6 @@ test "a drum that's far too heavy is refused at once, even on the usual grid" {
 }
 
 // The limit here is about 1,900 g. A small weight makes no tent, so it takes the solver to tell.
-// decides.
 test "a drum is refused only if its lowest pitch would be spoiled" {
   expect solve("rectangle 100 100; skin 0.001; weight 0 0 1800 0.01; drive 0 0", 1, 100) succeeds
   expect solve(

@@ -1,7 +1,6 @@
 import math { pi, tau }
-import ./fixtures {
-  Spoke, aims_of, drum_of, mm, round_pitches_below, star_lines, true_patterns, true_pitches_below,
-}
+import ./fixtures { Spoke, aims_of, drum_of, mm, star_lines }
+import ./theory { count_all_below, count_with_diameters_below, true_patterns }
 
 fn pitches(words: Str) -> List<Pitch> {
   words.words().map(word => Pitch.read(word) else panic("it's a pitch"))
@@ -116,8 +115,8 @@ fn expect_just_rings_to_move(grams: F64, width_mm: F64, listed: Int, points: Int
   var moving = 0
   for entry in study.entries.filter(entry => not entry.is_rough) {
     moving += Int(entry.is_driven)
-    expect round_pitches_below(entry.hertz * 0.97, 0, grams, width_mm) <= moving
-    expect round_pitches_below(entry.hertz * 1.03, 0, grams, width_mm) >= moving
+    expect count_with_diameters_below(entry.hertz * 0.97, 0, grams, width_mm) <= moving
+    expect count_with_diameters_below(entry.hertz * 1.03, 0, grams, width_mm) >= moving
     if entry.is_driven { expect entry.regions == moving }
   }
 
@@ -335,8 +334,8 @@ test "where an aim can be met, the table is within 10 cents of the real drum" (
   study = aimed_study(grams, F64(width), 400 + 4 * Int(more_points), 1.0)
   for i, entry in study.entries {
     if study.outcomes[i].verdict is not :met { continue }
-    expect true_pitches_below(entry.hertz / margin, grams, F64(width)) < entry.number
-    expect true_pitches_below(entry.hertz * margin, grams, F64(width)) >= entry.number
+    expect count_all_below(entry.hertz / margin, grams, F64(width)) < entry.number
+    expect count_all_below(entry.hertz * margin, grams, F64(width)) >= entry.number
   }
 }
 

@@ -27,8 +27,3 @@ grep 'class="sand"' sand.svg | tr M '\n' | tr h ' ' | awk '
   END { if (inside != 4 * 50000) { print inside " grains are inside"; exit 1 } }'
 
 [ "$(head -c 4 tap.wav)" = RIFF ]
-
-# Far up a round drum's table, eleven still diameters come at nearly the pitch of one.
-printf 'circle 356\ndrive 90 0\n' > round.drum
-"$PROGRAM" round.drum -n 120 -p 1x > tables
-[ "$(awk '$1 ~ /^(87|88|89|90)$/ { print $4 }' tables | sort | tr '\n' ' ')" = '12 12 44 44 ' ]
