@@ -3,6 +3,7 @@ import math { tau }
 import ./aim { Aim }
 import ./drum { Drum, parse }
 import ./outline { Outline, Point }
+import ./pitch { Pitch }
 import ./spectrum { Spectrum }
 
 pub fn mm(x: Int, y: Int) -> Point { Point { x: x * 1000, y: y * 1000 } }
@@ -45,6 +46,10 @@ pub fn drum_of(lines: Str) -> Drum { parse(lines.replace("; ", "\n")) }
 
 pub fn aims_of(words: Str) -> List<Aim> {
   words.words().map(word => Aim.read(word) else panic("it's an aim"))
+}
+
+pub fn pitches(words: Str) -> List<Pitch> {
+  words.words().map(word => Pitch.read(word) else panic("it's a pitch"))
 }
 
 pub fn solve(lines: Str, count: Int, points: Int) -> Spectrum {
