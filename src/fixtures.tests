@@ -52,6 +52,9 @@ pub fn pitches(words: Str) -> List<Pitch> {
   words.words().map(word => Pitch.read(word) else panic("it's a pitch"))
 }
 
+// How many patterns a generated test lists.
+pub type Listed = Int where 1 <= it <= 15
+
 pub fn solve(lines: Str, count: Int, points: Int) -> Spectrum {
   Spectrum.solve(drum_of(lines), count, points)
 }

@@ -1,5 +1,6 @@
-import ./fixtures { drum_of, solve }
-import ./study { patterns_to_solve }
+import ./fixtures { Listed, drum_of, pitches, solve }
+import ./study { Study, patterns_to_solve }
+import ./theory { PasteWidth, true_patterns }
 
 fn bare_patterns(highest_hertz: F64) -> List<Ideal> {
   drum = drum_of("circle 2000; drive 0 0")
@@ -36,4 +37,38 @@ test "the shapes that the sand and the sound go by are unmixed too" {
 test "a drum that isn't the same all the way around has no such patterns" {
   lines = each("ellipse 400 399", "circle 400; weight 0 0 2; weight 0 0.001 2")
   expect solve("{lines}; drive 0 0", 3, 200).patterns.all(pattern => pattern.ideal is none)
+}
+
+// Each pattern with no warning has to have the regions of a true one near its pitch, all to itself.
+fn expect_true_regions(grams: F64, width_mm: F64, drive: Str, listed: Int, points: Int) {
+  drum = drum_of("circle 400; weight 0 0 {grams} {width_mm}; drive {drive}")
+  sure = Study(drum, listed, points, pitches("1x")).entries.filter(entry => not entry.is_rough)
+  highest = sure.last() else return
+  var unclaimed = true_patterns(1.03 * highest.hertz, grams, width_mm)
+  for entry in sure {
+    found = unclaimed.find_where(pattern => {
+      (entry.hertz / pattern.hertz).is_near(1.0, 0.03)
+        and pattern.fewest_regions <= entry.regions <= pattern.most_regions
+    })
+
+    expect found is not none
+    if found is some(index) { _ = unclaimed.remove(index) }
+  }
+}
+
+test "whatever the paste, drive and grid, a round drum has the regions of theory" (
+  tenths: u8,
+  width: PasteWidth,
+  drive: (i8, i8),
+  listed: Listed,
+  more_points: u8,
+) {
+  points = 40 * listed + 150 + 2 * Int(more_points)
+  expect_true_regions(F64(tenths) / 10.0 + 0.001, F64(width), "{drive.0} {drive.1}", listed, points)
+}
+
+// As the paste grows, patterns pass one another, and some bands fade below 1%.
+test "a round drum has the regions of theory, as more paste takes one pattern past another" {
+  (grams, width) = each((17.0, 214.0), (0.9, 84.0), (30.0, 120.0))
+  expect_true_regions(grams * (1.0 + 0.06 * F64(each(0..6))), width, "110 40", 20, 2500)
 }

@@ -3,6 +3,9 @@
 // code.
 import math { pi, tau }
 
+// In millimeters.
+pub type PasteWidth = Int where 1 <= it <= 399
+
 // The greatest motion in each band, at this pitch and with so many still diameters. It follows the
 // wave equation outward in the logarithm of the radius.
 fn round_bands(hertz: F64, diameters: Int, grams: F64, width_mm: F64) -> List<F64> {
