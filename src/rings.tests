@@ -42,6 +42,14 @@ test "the last shape is a ring only if it has most of one" {
   expect separate(edit shapes, grid, List.filled(grid.nodes.size, 1.0)).size == expected
 }
 
+test "a shape that isn't a ring keeps no trace of one" {
+  grid = round_grid()
+  masses = List.filled(grid.nodes.size, 1.0)
+  var shapes = mixes([[0.5, 1.0, 0.0]], grid)
+  expect separate(edit shapes, grid, masses).is_empty()
+  expect overlap(shapes[0], shape_with(0, grid), masses).abs() < 0.01
+}
+
 test "a cone is its own round part, whatever the masses" (grams: [u8; 7]) {
   grid = Grid(drum_of("circle 400; drive 0 0").outline, 150)
   cone = grid.nodes.map(node => 1.0 - F64(node.at.x).hypot(F64(node.at.y)) / 200e3)

@@ -1,8 +1,7 @@
 import parallel
 import ./fixtures { aims_of, drum_of, solve }
 
-// The sum of the squared misses, in cents. It's worked out apart from `Aim.miss`, to judge that
-// too.
+// The sum of the squared misses, in cents, worked out without `Aim.miss`.
 fn squared_misses(pitches: [F64], aims: [Aim]) -> F64 {
   aims.sum(
     aim => (1200.0 * (pitches[aim.number - 1] / aim.pitch.in_hertz(pitches[0])).log2()).powi(2)

@@ -4,6 +4,7 @@ import math { tau }
 import ./fixtures { Spoke, drum_of, mm, pitches, star_lines }
 import ./membrane
 import ./outline { Point }
+import ./rings
 import ./study { Study, sway_of }
 
 // An amount of motion, with the part that's in step with the drive and the part that's out of step.
@@ -129,6 +130,22 @@ test "a sharp peak at the driving spot doesn't blur the still lines, or hold any
   on_line = near_axis.count(at => (at.x - 35_000).abs() < 25_000)
   expect on_line > 10 * near_axis.count(at => (at.x + 70_000).abs() < 25_000)
   expect not grains.any(at => (at.x - 160_000).abs() < 10_000 and at.y.abs() < 10_000)
+}
+
+// Here a solved shape has nearly half of a ring in it. That shape is motionless at the center, so
+// if `rings.separate` left the ring's part in it, neither the blend nor the stand-ins would have
+// it.
+test "a centered drum's sand gets all of a ring that lies just above the solved patterns" {
+  study = Study(drum_of("circle 400; weight 0 0 21 214; drive 0 0"), 5, 400, pitches("2.2x"))
+  grid = study.spectrum.grid
+
+  // Whatever isn't round in the model's motion is the grid's error.
+  (whole, masses) = (whole_motion(study, study.blends[0].hertz), membrane.masses(study.drum, grid))
+  in_step = rings.round_part(whole.map(motion => motion.x), grid, masses)
+  behind = rings.round_part(whole.map(motion => motion.y), grid, masses)
+  exact = List.filled_by(whole.size, node => in_step[node].hypot(behind[node]))
+  drawn = scaled_to_widest(swings(study, grid.nodes.map(node => node.at)))
+  for node, swing in scaled_to_widest(exact) { expect drawn[node].is_near(swing, 0.002) }
 }
 
 // The 7th pattern, the last to be solved for, shares its pitch with the 8th.
