@@ -4,7 +4,8 @@ import ./algebra { add_multiple }
 import ./grid { Grid }
 import ./membrane { damping }
 import ./outline { Point }
-import ./spectrum { Pattern, Spectrum }
+import ./pattern { Pattern }
+import ./spectrum { Spectrum }
 
 // How much of a pattern moves in step with the drive, and how much a quarter of a cycle behind it.
 pub data Ingredient { index: Size, in_step: F64, behind: F64 }

@@ -41,11 +41,14 @@ pub fn Drum.wave_speed(self) -> F64 {
 
 const center = Point { x: 0, y: 0 }
 
-// Whether it's a circle with every weight at its center.
-pub fn Drum.is_round(self) -> Bool { @is_circle and @weights.all(patch => patch.center == center) }
+// A round drum is a circle with every weight at its center.
+pub fn Drum.is_round_with_any_drive(self) -> Bool {
+  @is_circle and @weights.all(patch => patch.center == center)
+}
 
-// Whether its driving spot is there too.
-pub fn Drum.is_concentric(self) -> Bool { @is_round() and @drive == center }
+pub fn Drum.is_round_with_centered_drive(self) -> Bool {
+  @is_round_with_any_drive() and @drive == center
+}
 
 // In the file's order. The drum has the amount that's chosen from each.
 pub fn Drum.ranges(self) -> List<Range> {

@@ -60,7 +60,7 @@ expect complaint("circle 100; weight 400 0 1; drive 0 0")
 
 expect complaint("circle 100; weight 40 0 1 15; drive 0 0") == "accepted"
 
-test "a drum is concentric if it's a circle with its drive and all of its weights at its center" {
+test "a round drum with a centered drive is a circle with its drive and every weight at 0 0" {
   (lines, expected) = each(
     ("circle 90; drive 0 0", true),
     ("drive 0 0; weight 0 0 1; weight 0 0 2 60; circle 90", true),
@@ -73,7 +73,7 @@ test "a drum is concentric if it's a circle with its drive and all of its weight
     ("ellipse 90 89; drive 0 0", false),
     ("rectangle 90 90; drive 0 0", false),
   )
-  expect fixtures.drum_of(lines).is_concentric() == expected
+  expect fixtures.drum_of(lines).is_round_with_centered_drive() == expected
 }
 
 test "any numbers are accepted or refused without a panic" (lines: List<(Keyword, List<F64>)>) {

@@ -1,6 +1,6 @@
-// The true patterns of a circle whose weights are all at its center. Each has some still diameters,
-// and a motion along the radius that takes no grid to find. A square grid mixes such patterns when
-// their pitches are close, which joins or splits their regions. This module parts them again.
+// The true patterns of a round drum. Each has some still diameters, and a motion along the radius
+// that takes no grid to find. Matching the solved shapes to them gives each its true regions. This
+// is the first of the two passes that pattern.stet explains.
 import math { pi }
 import parallel
 import ./algebra { add_multiple, make_independent, normalize, overlap, scaled_to_peak }
@@ -121,7 +121,7 @@ data Mix { ideal: Ideal, amounts: List<F64> }
 
 fn Mix.share(self, index: Int) -> F64 { @amounts[index].powi(2) }
 
-// Takes the solved patterns of such a drum, and returns the true one that each has become. A true
+// Takes the solved patterns of a round drum, and returns the true one that each has become. A true
 // pattern takes the place, and the pitch, of the free shape that has the most of it. Shapes that
 // the grid is much too coarse for have none.
 pub fn unmix(edit pairs: [Eigenpair], drum: Drum, grid: Grid, masses: [F64]) -> List<Ideal?> {

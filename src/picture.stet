@@ -167,10 +167,7 @@ fn pattern_section(study: Study, top: Int) -> (List<Html>, Int) {
 
 fn pattern_figure(study: Study, entry: Entry, frame: Frame) -> Html {
   grid = study.spectrum.grid
-  pattern = study.spectrum.patterns[entry.number - 1]
-
-  // The grid's error would leave faint bridges between the regions that the caption counts.
-  shape = pattern.ideal?.drawn_like(grid, pattern.shape) else pattern.shape
+  shape = study.spectrum.patterns[entry.number - 1].drawing(grid)
   opacity = if entry.is_driven { 0.3 } else { 0.1 }
 
   // Each layer is see-through, so the color deepens where the skin moves more.

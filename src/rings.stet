@@ -1,7 +1,7 @@
-// If a drum is the same all the way around its center, each pattern either is made of rings alone
-// or has still lines that cross at the center. A square grid can't tell four or eight such lines
-// from none, so it mixes those patterns with rings that are near in pitch. This module parts them
-// again.
+// Finds which of a round drum's patterns move at its center. Each either is made of rings alone, or
+// has still lines that cross there. A square grid can't tell four or eight such lines from none, so
+// it leaves some of a ring in those patterns. This is the second of the two passes that
+// pattern.stet explains.
 import ./algebra { add_multiple, make_independent, normalize, overlap, remove_overlap }
 import ./grid { Grid }
 import ./tridiagonal { Tridiagonal }
@@ -9,7 +9,7 @@ import ./tridiagonal { Tridiagonal }
 // A ring may be spread over a few shapes, but one of them has far more of it than this.
 const min_ring_share = 0.1
 
-// Takes the solved shapes of such a drum, centered on 0 0, and returns the positions of the rings.
+// Takes the solved shapes of a round drum, and returns the positions of the rings.
 // Each ring takes the place of the shape that had the most of it, and is removed from all the
 // others.
 pub fn separate(edit shapes: [List<F64>], grid: Grid, masses: [F64]) -> List<Int> {

@@ -1,7 +1,7 @@
 // The sound of a tap on the driving spot, heard at that spot.
 import math { tau }
 import ./membrane { damping }
-import ./spectrum { Pattern }
+import ./pattern { Pattern }
 
 const sample_rate = 44_100
 const sample_count = 3 * sample_rate

@@ -1,12 +1,11 @@
 // A drum's lowest natural vibrations.
-import ./algebra { overlap, scaled_to_peak }
+import ./algebra { overlap }
 import ./drum { Drum }
 import ./grid { Grid }
-import ./ideal { Ideal }
 import ./jacobi { Eigenpair }
 import ./membrane { damping }
+import ./pattern { Pattern }
 import ./regions { is_moving }
-import ./rings
 import ./solver
 
 // With this many grid points for each pattern, the highest pitch comes out about 2% flat.
@@ -15,21 +14,8 @@ const nodes_per_pattern = 25
 // Pitches as close as this, 2 cents, are as good as equal. The grid's own error is about as large.
 pub const same_pitch = 1.001
 
-// Eigenvalues as close as this differ only by rounding.
-const tie = 1e-7
-
 // Rounding would spoil an eigenvalue below this.
 const min_eigenvalue = 1000.0 * solver.rounding_error
-
-pub data Pattern {
-  hertz: F64,
-  shape: List<F64>,      // How far each node moves. The greatest motion, up or down, is 1.
-  at_drive: F64,         // How far the driving spot moves, on that scale.
-  moving_mass: F64,      // The sum of each node's mass times the square of its motion.
-  ideal: Ideal? = none,  // Which of a round drum's true patterns it is.
-}
-
-pub fn Pattern.is_driven(self) -> Bool { is_moving(@at_drive) }
 
 pub type Spectrum {
   pub readonly grid: Grid,
@@ -53,29 +39,7 @@ pub fn Spectrum.solve(drum: Drum, count: Int, points: Int) -> Spectrum {
 
   grid = grid_for(drum, count, points)
   masses = membrane.masses(drum, grid)
-  var pairs = lowest_pairs(grid, masses, count)
-  ideals: List<Ideal?> = if drum.is_round() {
-    ideal.unmix(edit pairs, drum, grid, masses)
-  } else {
-    pairs.map(_ => none)
-  }
-
-  face_the_drive(edit pairs, shape => grid.sample(shape, drum.drive))
-
-  // Only rings move at the center of a round drum, whatever the grid's error leaves there.
-  var shapes = pairs.map(pair => pair.vector), can_move = List.filled_by(pairs.size, i => i)
-  if drum.is_concentric() { can_move = rings.separate(edit shapes, grid, masses) }
-  patterns = List.filled_by(pairs.size, i => {
-    shape = scaled_to_peak(shapes[i])
-    Pattern {
-      hertz: membrane.hertz(drum, grid, pairs[i].value),
-      at_drive: if can_move.has(i) { grid.sample(shape, drum.drive) } else { 0.0 },
-      moving_mass: overlap(shape, shape, masses),
-      ideal: ideals[i],
-      shape,
-    }
-  })
-
+  patterns = pattern.from_solved(lowest_pairs(grid, masses, count), drum, grid, masses)
   Spectrum.checked(grid, patterns, masses) else panic("the solver's patterns failed their check")
 }
 
@@ -130,15 +94,8 @@ pub fn Spectrum.stand_ins(self, drum: Drum, highest_hertz: F64) -> List<Pattern>
   detuning = 1.0 - (highest_hertz / @patterns[@patterns.size - 1].hertz).powi(2)
   count = (4.0 / max(detuning, damping).sqrt()).ceil().to_int() else panic("it's at most 64")
   solver.stand_ins(membrane.matrix(@grid, @masses), known, force, count).map(pair => {
-    shape = scaled_to_peak(List.filled_by(roots.size, node => pair.vector[node] / roots[node]))
-    Pattern {
-      hertz: membrane.hertz(drum, @grid, pair.value),
-      at_drive: @grid.sample(shape, drum.drive),
-      moving_mass: overlap(shape, shape, @masses),
-
-      // Of the higher patterns too, only rings move at the center of a round drum.
-      shape: if drum.is_concentric() { rings.round_part(shape, @grid, @masses) } else { shape },
-    }
+    shape = List.filled_by(roots.size, node => pair.vector[node] / roots[node])
+    pattern.stand_in(pair.value, shape, drum, @grid, @masses)
   })
 }
 
@@ -159,23 +116,6 @@ fn Spectrum.checked(
   }
 
   Spectrum { grid, patterns, masses }
-}
-
-// Any mix of patterns that share a pitch is a pattern too. This picks the mixes that a builder
-// would see: the first has all the motion at the driving spot, and the rest are still there.
-fn face_the_drive(edit pairs: [Eigenpair], at_drive: fn([F64]) -> F64) {
-  var first = 0
-  for i in 1..pairs.size {
-    if pairs[i].value > pairs[first].value * (1.0 + tie) {
-      first = i
-      continue
-    }
-
-    angle = at_drive(pairs[i].vector).atan2(at_drive(pairs[first].vector))
-    pairs.edit_two(first, i, (edit a, edit b) => {
-      jacobi.rotate(edit a.vector, edit b.vector, angle.cos(), -angle.sin())
-    })
-  }
 }
 
 // Two different natural vibrations have nothing of each other in them. A repeat, even upside down,

@@ -5,10 +5,10 @@ import ./blend { Blend, Sway }
 import ./drum { Drum }
 import ./membrane
 import ./outline { Point, encloses }
+import ./pattern { Pattern }
 import ./pitch { Pitch }
-import ./regions
 import ./sand
-import ./spectrum { Pattern, Spectrum, same_pitch }
+import ./spectrum { Spectrum, same_pitch }
 
 // One line of the table of patterns. Patterns are numbered from 1.
 pub data Entry {
@@ -168,7 +168,7 @@ fn entry(drum: Drum, spectrum: Spectrum, index: Size) -> Entry {
     number: index + 1,
     hertz: pattern.hertz,
     ratio: spectrum.ratio(pattern.hertz),
-    regions: pattern.ideal?.regions() else regions.count(spectrum.grid, pattern.shape),
+    regions: pattern.region_count(spectrum.grid),
     is_driven: pattern.is_driven(),
     wave_steps,
     is_rough: wave_steps < membrane.min_wave_steps,
