@@ -1,5 +1,8 @@
 // How the skin moves when it's driven at one pitch: a sum of its patterns, in which each counts for
 // more the nearer its own pitch is, and the more it moves at the driving spot.
+//
+// A `Blend` has the amount of each solved pattern, and gives only the shares that are printed. A
+// `Sway` is the whole motion, with the higher patterns too, and it's what moves the sand.
 import ./algebra { add_multiple }
 import ./grid { Grid }
 import ./membrane { damping }
@@ -19,19 +22,8 @@ pub spec fn Blend.has_just_the_moving(self, patterns: [Pattern]) -> Bool {
 }
 
 pub fn Blend.new(spectrum: Spectrum, hertz: F64) -> Blend {
-  claim identical(result.hertz, hertz) and result.has_just_the_moving(spectrum.patterns)
-
   // A pattern that's motionless at the driving spot is left out, and every other is blended in.
-  claim every ingredient in result.ingredients {
-    ingredient.index < spectrum.patterns.size
-      and spectrum.patterns[ingredient.index].at_drive.abs() >= 0.01
-  }
-
-  claim every i in 0..spectrum.patterns.size {
-    if spectrum.patterns[i].at_drive.abs() >= 0.01 {
-      result.ingredients.any(ingredient => ingredient.index == i)
-    }
-  }
+  claim identical(result.hertz, hertz) and result.has_just_the_moving(spectrum.patterns)
 
   var ingredients = List<Ingredient>()
   for index, pattern in spectrum.patterns {

@@ -9,9 +9,8 @@ import ./tridiagonal { Tridiagonal }
 // A ring may be spread over a few shapes, but one of them has far more of it than this.
 const min_ring_share = 0.1
 
-// Takes the solved shapes of a round drum, and returns the positions of the rings.
-// Each ring takes the place of the shape that had the most of it, and is removed from all the
-// others.
+// Takes the solved shapes of a round drum, and returns the positions of the rings. Each ring takes
+// the place of the shape that had the most of it, and is removed from all the others.
 pub fn separate(edit shapes: [List<F64>], grid: Grid, masses: [F64]) -> List<Int> {
   for edit shape in shapes { normalize(edit shape, masses) }
   rings = find(shapes, grid, masses)
