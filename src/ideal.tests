@@ -42,7 +42,7 @@ test "a drum that isn't the same all the way around has no such patterns" {
 // Each pattern with no warning has to have the regions of a true one near its pitch, all to itself.
 fn expect_true_regions(grams: F64, width_mm: F64, drive: Str, listed: Int, points: Int) {
   drum = drum_of("circle 400; weight 0 0 {grams} {width_mm}; drive {drive}")
-  sure = Study(drum, listed, points, pitches("1x")).entries.filter(entry => not entry.is_rough)
+  sure = Study(drum, listed, points, pitches("1x")).entries.filter(entry => not entry.is_rough())
   highest = sure.last() else return
   var unclaimed = true_patterns(1.03 * highest.hertz, grams, width_mm)
   for entry in sure {

@@ -274,7 +274,7 @@ test "a round drum's patterns are drawn and captioned with their true regions" {
 test "every pattern of a round drum that isn't warned of is drawn with the regions that it's listed with" {
   study = Study(drum_of("circle 254; weight 0 0 16.4 121.6; drive -4 -11"), 30, 2000, [])
   for i, figure in viewer.figures(svg(study, [], "drum")) {
-    expect not study.entries[i].is_rough
+    expect not study.entries[i].is_rough()
     expect patches(figure, study.spectrum.grid) == study.entries[i].regions
   }
 }

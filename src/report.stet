@@ -46,7 +46,7 @@ fn pattern_table(entries: [Entry]) -> Text {
 
 // The picture shows this too.
 pub fn warning(entries: [Entry]) -> Text? {
-  first = try entries.first_where(entry => entry.is_rough)
+  first = try entries.first_where(entry => entry.is_rough())
   "Patterns from {first.number} up may be wrong, since their waves are too short for this grid. Raise --grid."
 }
 

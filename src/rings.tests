@@ -75,7 +75,7 @@ fn expect_just_rings_to_move(grams: F64, width_mm: F64, listed: Int, points: Int
   drum = drum_of("circle 400; weight 0 0 {grams} {width_mm}; drive 0 0")
   study = Study(drum, listed, points, pitches("1x"))
   var moving = 0
-  for entry in study.entries.filter(entry => not entry.is_rough) {
+  for entry in study.entries.filter(entry => not entry.is_rough()) {
     moving += Int(entry.is_driven)
     expect count_with_diameters_below(entry.hertz * 0.97, 0, grams, width_mm) <= moving
     expect count_with_diameters_below(entry.hertz * 1.03, 0, grams, width_mm) >= moving

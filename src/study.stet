@@ -18,9 +18,11 @@ pub data Entry {
   regions: Int,
   is_driven: Bool,
   wave_steps: F64,  // How many grid steps long its waves are, where the skin is heaviest.
-  is_rough: Bool,   // Whether that's so short that it's warned of.
   twin_of: Int?,    // The pattern before it, if that has the same pitch.
 }
+
+// Whether its waves are so short that it's warned of.
+pub fn Entry.is_rough(self) -> Bool { @wave_steps < membrane.min_wave_steps }
 
 pub type Study {
   pub readonly drum: Drum,
@@ -44,7 +46,7 @@ pub type Study {
   // An aim's miss is that of the drum in the table. It's unsure just if its pattern's waves are
   // under 18 steps long, as they are wherever there's a warning.
   claim every entry in @entries {
-    if entry.is_rough { entry.wave_steps < 18.0 }
+    if entry.is_rough() { entry.wave_steps < 18.0 }
   }
   claim every outcome in @outcomes {
     outcome.aim.number <= @entries.size
@@ -163,15 +165,13 @@ fn checked_hertz(pitch: Pitch, entries: [Entry]) -> F64 {
 fn entry(drum: Drum, spectrum: Spectrum, index: Size) -> Entry {
   pattern = spectrum.patterns[index]
   has_twin = index > 0 and pattern.hertz <= spectrum.patterns[index - 1].hertz * same_pitch
-  wave_steps = membrane.wave_steps(drum, spectrum.grid, pattern.hertz)
   Entry {
     number: index + 1,
     hertz: pattern.hertz,
     ratio: spectrum.ratio(pattern.hertz),
     regions: pattern.region_count(spectrum.grid),
     is_driven: pattern.is_driven(),
-    wave_steps,
-    is_rough: wave_steps < membrane.min_wave_steps,
+    wave_steps: membrane.wave_steps(drum, spectrum.grid, pattern.hertz),
     twin_of: if has_twin { index } else { none },
   }
 }
