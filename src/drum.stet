@@ -59,6 +59,11 @@ pub fn Drum.ranges(self) -> List<Range> {
 
 pub fn Drum.paste_ranges(self) -> List<Range> { @weights.filter_map(patch => patch.range) }
 
+// The words of a range's line, with its choice put in.
+pub fn Drum.chosen_line(self, range: Range) -> Text {
+  words_of(range.fill_in(lines_of(@source)[range.line - 1])).join(" ")
+}
+
 // The file's text, with each range replaced by its choice.
 pub fn Drum.tuned_text(self) -> Text {
   // Unlike `lines`, this keeps each CR, a byte order mark, and the way that the last line ends.
@@ -165,14 +170,18 @@ pub fn parse(text: Str) -> Drum {
   claim if succeeds { result.source == text }
 
   var draft = Draft {}
-  for index, line in text.trim_prefix("\u{feff}").lines() {
-    words = line.cut('#').0.words().list()
+  for index, line in lines_of(text) {
+    words = words_of(line)
     if words.is_empty() { continue }
     draft.add(index + 1, words) catch e { fail Mistake { ..e, line: index + 1 } }
   }
 
   draft.finish(text)
 }
+
+fn lines_of(text: Str) -> List<Str> { text.trim_prefix("\u{feff}").lines() }
+
+fn words_of(line: Str) -> List<Str> { line.cut('#').0.words().list() }
 
 fn Draft.add(edit self, line: Int, words: [Str]) {
   keyword = Keyword.from_name(words[0]) else fail mistake(
@@ -181,14 +190,12 @@ fn Draft.add(edit self, line: Int, words: [Str]) {
 
   misuse = mistake("expected {keyword.name} {keyword.operands}")
   range = match keyword {
-    :tension => Range.read(line, :tension, words, 1)
-    :weight => Range.read(line, :grams, words, 3)
+    :tension => Range.read(line, :tension, words)
+    :weight => Range.read(line, :grams, words)
     else => none
   }
 
-  // A range stands for its lowest choice, until the drum is tuned.
-  filled_in = range?.chosen_line() else words.join(" ")
-  numbers = filled_in.words().list()[1..].map(word => word.to_float() else fail misuse)
+  numbers = numbers_of(words, range) else fail misuse
   match (keyword, numbers[..]) {
     (:circle, [width]) => {
       set_once(edit @shape, shapes.ellipse(reach(width, width)), "outline")
@@ -215,6 +222,20 @@ fn Draft.add(edit self, line: Int, words: [Str]) {
   }
 
   if @shape is not none and not @knots.is_empty() { fail mistake("a drum has only one outline") }
+}
+
+// The numbers after the keyword. A range stands for its lowest choice, until the drum is tuned.
+fn numbers_of(words: [Str], range: Range?) -> List<F64>? {
+  var numbers = List<F64>()
+  for index in 1..words.size {
+    if range is some(open) and index == open.measure.word_index {
+      numbers.push(open.amount())
+    } else {
+      numbers.push(try words[index].to_float())
+    }
+  }
+
+  numbers
 }
 
 fn set_once<T>(edit slot: T?, take value: T, name: Str) {

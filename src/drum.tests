@@ -116,11 +116,17 @@ expect complaint("skin 200..300") == "1: expected skin GRAMS_PER_SQUARE_METER"
 test "ranges are listed in the file's order, and tuning changes just their amounts" {
   lines = "circle 356; weight 0 0  0..5; weight 9 9 2 30; tension 1..9 # ..; weight 5 0 1..2 40; drive 1 2"
   tuned = fixtures.drum_of(lines).tuned(range => range.high - 3)
-  expect tuned.ranges().map(range => (range.line, range.chosen_line()))
+  expect tuned.ranges().map(range => (range.line, tuned.chosen_line(range)))
     == [(2, "weight 0 0 4.97"), (4, "tension 6"), (5, "weight 5 0 1.97 40")]
   expect tuned.weights.map(patch => (patch.center, F64(patch.grams), F64(patch.width_mm)))
     == [(mm(0, 0), 4.97, 25.0), (mm(9, 9), 2.0, 30.0), (mm(5, 0), 1.97, 40.0)]
   expect tuned.tension == 6.0
+}
+
+test "a chosen line keeps its other words as they were written" {
+  mark = each("", "\u{feff}", "\u{feff}\u{feff}")
+  tuned = parse("{mark}weight +0.0\t-1e1  0..5 070# 0..5\r\ncircle 356\ndrive 0 0").tuned(_ => 390)
+  expect tuned.chosen_line(tuned.ranges()[0]) == "weight +0.0 -1e1 3.90 070"
 }
 
 expect complaint("weight {each("0..5 0 1", "0 0 1 5..9", "0..5 0 0..5", "0 0 0..5 5..9", "0..5")}")

@@ -1,9 +1,10 @@
 // An amount that the drum file leaves open, as in `tension 2000..6000`, and the choice for it.
 import ./drum { Amount, Mistake }
 
-pub table Measure | steps_per_unit: F64 | places: Int | step_name: Str {
-  tension         | 1.0                 | 0           | "whole N/m"
-  grams           | 100.0               | 2           | "hundredth of a gram"
+// `word_index` says which word of its line may be a range. The keyword is word 0.
+pub table Measure | word_index: Size | steps_per_unit: F64 | places: Int | step_name: Str {
+  tension         | 1                | 1.0                 | 0           | "whole N/m"
+  grams           | 3                | 100.0               | 2           | "hundredth of a gram"
 }
 
 // Dividing gives the very number that's read from its decimals, where multiplying by 0.01 may not.
@@ -17,14 +18,13 @@ pub type Range {
   pub readonly high: Int,
   pub readonly chosen: Int,
   pub readonly written: Text,  // Its own word, such as 0..5.
-  before: Text,                // The line's other words.
-  after: Text,
 }
   claim 1 <= @low <= @chosen <= @high
 
-// Returns the range in `words[at]`, at its lowest choice, or none if that word isn't a range.
-pub fn Range.read(line: Int, measure: Measure, words: [Str], at: Size) -> Range? {
-  (first, some(last)) = (try words.get(at)).cut_text("..") else return none
+// Returns the range in a line's words, at its lowest choice, or none if there isn't one.
+pub fn Range.read(line: Int, measure: Measure, words: [Str]) -> Range? {
+  written = try words.get(measure.word_index)
+  (first, some(last)) = written.cut_text("..") else return none
 
   // 0...5 could end at 5 or at .5.
   if last.starts_with(".") { return none }
@@ -42,9 +42,7 @@ pub fn Range.read(line: Int, measure: Measure, words: [Str], at: Size) -> Range?
     }
   }
 
-  before = words[..at].map(word => "{word} ").join("")
-  after = words[at + 1..].map(word => " {word}").join("")
-  Range { line, measure, low, high, chosen: low, written: words[at], before, after }
+  Range { line, measure, low, high, chosen: low, written }
 }
 
 fn nearest_steps(amount: F64, measure: Measure) -> Int {
@@ -62,8 +60,6 @@ pub fn Range.at(self, chosen: Int) -> Range {
 pub spec fn Range.is_choice_from(self, given: Range) -> Bool {
   (@line, @measure, @low, @high) == (given.line, given.measure, given.low, given.high)
     and @written == given.written
-    and @before == given.before
-    and @after == given.after
 }
 
 pub fn Range.amount(self) -> Amount {
@@ -71,9 +67,6 @@ pub fn Range.amount(self) -> Amount {
 }
 
 pub fn Range.chosen_word(self) -> Text { @amount().to_fixed(@measure.places) }
-
-// The words of its line in the drum file, with the choice put in.
-pub fn Range.chosen_line(self) -> Text { "{@before}{@chosen_word()}{@after}" }
 
 // Its line as it was written, with the choice put in. The words before a range are a keyword and
 // numbers, so any other match is later, in a comment.

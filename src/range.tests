@@ -1,4 +1,9 @@
-fn read(measure: Measure, word: Str) -> Range? { Range.read(1, measure, ["name", word], 1) }
+fn read(measure: Measure, word: Str) -> Range? {
+  match measure {
+    :tension => Range.read(1, measure, ["tension", word])
+    :grams => Range.read(1, measure, ["weight", "0", "0", word])
+  }
+}
 
 fn choices(measure: Measure, word: Str) -> (Int, Int)? {
   read(measure, word).map(range => (range.low, range.high))
@@ -30,22 +35,16 @@ test "the choices are all the steps between the ends, and with them, but never z
 
 fn expect_to_read_back(measure: Measure, steps: Int) {
   range = (read(measure, "0..1e6") else panic("it's a range")).at(steps)
-  expect range.chosen_line().cut(' ').1?.to_float() == F64(range.amount())
+  expect range.chosen_word().to_float() == F64(range.amount())
 }
 
 type Hundredths = Int where 1 <= it <= 100_000_000
 
-test "a chosen line reads back as the very amount that was chosen" (steps: Hundredths) {
+test "a choice reads back as the very amount that was chosen" (steps: Hundredths) {
   expect_to_read_back(:grams, steps)
   expect_to_read_back(:tension, steps.ceil_div(100))
 }
 
 test "every choice up to 100 g reads back" {
   for steps in 1..=10_000 { expect_to_read_back(:grams, steps) }
-}
-
-test "a chosen line keeps its other words as they were written" {
-  range =
-    Range.read(7, :grams, ["weight", "+0.0", "-1e1", "0..5", "070"], 3) else panic("it's a range")
-  expect range.at(390).chosen_line() == "weight +0.0 -1e1 3.90 070"
 }

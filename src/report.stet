@@ -13,7 +13,7 @@ pub fn text(study: Study) -> Text {
 
 // The picture shows these too.
 pub fn tuning_lines(study: Study) -> List<Text> {
-  study.drum.ranges().map(range => "line {range.line}: {range.chosen_line()}")
+  study.drum.ranges().map(range => "line {range.line}: {study.drum.chosen_line(range)}")
     + study.outcomes.map(outcome => outcome_line(outcome))
 }
 

@@ -93,7 +93,8 @@ test "paste that makes no difference is kept to the least" {
 test "a range with one choice in it gets that choice" {
   drum =
     drum_of("circle 356; drive 0 0; tension 2000..2000; weight 0 0 0..0.01; weight 0 0 3..3 90")
-  expect tune(drum, aims_of("1=A3 2=2x 3=A4"), 3, 300).ranges().map(range => range.chosen_line())
+  tuned = tune(drum, aims_of("1=A3 2=2x 3=A4"), 3, 300)
+  expect tuned.ranges().map(range => tuned.chosen_line(range))
     == ["tension 2000", "weight 0 0 0.01", "weight 0 0 3.00 90"]
 }
 
