@@ -1,4 +1,6 @@
-// The command. Only this module reads or writes anything.
+// The command. Only this module, with its part saving.stet, reads or writes anything.
+part saving
+
 import cli
 import io
 import system
@@ -75,12 +77,17 @@ spec fn is_seen_to_differ(path: Path, text: Str) -> Bool {
 // Every save goes through `save`, so that `run` can say where they all go.
 claim never uses files except [io.read_text, io.is_same_file, io.stat, io.read, save]
 
-fn read_drum(file: cli.File) -> Drum {
+// A drum as it was described, and the file that it was read from.
+data DrumFile { file: cli.File, drum: Drum }
+
+fn read_drum(file: cli.File) -> DrumFile {
   text = io.read_text(file.path()) catch e { fail Failure.read_failed("{e}") }
-  drum.parse(text) catch e {
+  described = drum.parse(text) catch e {
     place = if e.line is some(line) { "{file.text()}:{line}" } else { "{file.text()}" }
     fail Failure.refused("{place}: {e.message}")
   }
+
+  DrumFile { file, drum: described }
 }
 
 fn advice(error: SolveError) -> Text {
@@ -91,84 +98,33 @@ fn advice(error: SolveError) -> Text {
   }
 }
 
-fn is_same_file(first: Path, second: Path) -> Bool {
-  io.is_same_file(first, second) catch e { fail Failure.write_failed("{e}") }
-}
-
-// The files that a run can save. The tuned drum gets its name from the picture.
-table Output | title: Str       | named_by: Str {
-  picture    | "the picture"    | "the picture"
-  tuned_drum | "the tuned drum" | "the picture"
-  sound      | "the sound"      | "the sound"
-}
-
-// A drum that's piped in has no name, so any ordinary file with its very text counts too.
-fn is_drum_file(path: Path, drum_file: Path, text: Str) -> Bool {
-  if io.is_same_file(drum_file, path) { return true }
-  stat = io.stat(path) else return false
-  stat.kind is :file and stat.size == text.size and io.read(path) == text.bytes
-}
-
-fn spare_drum_file(output: Output, path: Path, drum_file: cli.File, text: Str) {
-  if is_drum_file(path, drum_file.path(), text) {
-    fail Failure.refused(
-      "{output.title} would replace {path.display()}, which holds the drum that was read from {drum_file.text()}: give {output.named_by} another name"
-    )
-  }
-}
-
-fn save(output: Output, path: Path, contents: [u8], drum_file: cli.File, text: Str) {
-  claim before io.save_or_print(out, _) { identical(out, path) }
-
+fn tune_and_study(described: Drum, options: Options) -> Study {
   {
-    spare_drum_file(output, path, drum_file, text)
-    io.save_or_print(path, add => add(contents))
-  } catch io.Error(e) {
-    fail Failure.write_failed("{e}")
+    tuned = tuning.tune(described, options.aims, options.patterns, options.grid)
+    Study(tuned, options.patterns, options.grid, options.pitches, options.aims)
+  } catch e {
+    fail Failure.refused(match e {
+      SolveError(error) => advice(error)
+      PitchTooHigh(error) => "{error.pitch} is above the listed patterns, which end at {report.format_hertz(error.highest_hertz)} Hz: raise --patterns"
+    })
   }
 }
 
-// Where the tuned drum goes, if it's kept: beside a picture whose name ends in .svg.
-fn tuned_path(out: cli.File?, described: Drum) -> Path? {
-  claim (result is not none)
-    == (out is some(file)
-      and file_name(file).lower_ascii().ends_with(".svg")
-      and not described.ranges().is_empty())
-
-  // It's in the picture's folder, and has the picture's name with .tuned.drum for .svg.
-  claim if result is some(path) and out is some(file) {
-    system.is_joined_inside(
-      path.bytes,
-      file.setting().parent_folder().path_text().bytes,
-      file_name(file).bytes[..file_name(file).size - 4] + ".tuned.drum",
-    )
+fn contents_of(output: Output, study: Study, options: Options) -> List<u8> {
+  match output {
+    :picture => {
+      plates = study.pour(options.grains, options.seed)
+      picture.svg(study, plates, file_name(options.drum)).into_bytes()
+    }
+    :tuned_drum => study.drum.tuned_text().into_bytes()
+    :sound => sound.wav(study.spectrum.patterns) catch _ {
+      fail Failure.refused("a tap on the driving spot makes no sound that can be recorded")
+    }
   }
-
-  picture_file = try out
-  name = file_name(picture_file)
-  if described.ranges().is_empty() or not name.lower_ascii().ends_with(".svg") { return none }
-
-  // Nobody typed this name, so it goes in as data, and a save won't follow a link there.
-  stem = name[..name.size - ".svg".size]
-  picture_file.setting().parent_folder().inside("{stem}.tuned.drum")
-    else panic("an argument has no NUL in it")
-}
-
-fn file_name(file: cli.File) -> Str {
-  // It's all that follows the last slash.
-  claim file.text().ends_with(result) and not result.has('/')
-  claim result.size == file.text().size or file.text()[file.text().size - result.size - 1] == '/'
-
-  (whole, after_slash) = file.text().cut_last('/')
-  after_slash else whole
 }
 
 spec fn is_named(path: Path, option: cli.File?) -> Bool {
   option is some(file) and identical(path, file.path())
-}
-
-spec fn is_looked_at(place: Path?) -> Bool {
-  if place is some(path) { is_drum_file(path, _, _) called }
 }
 
 fn run(options: Options) {
@@ -179,7 +135,7 @@ fn run(options: Options) {
       and points == options.grid
       and identical(pitches, options.pitches[..])
       and identical(aims, options.aims[..])
-      and every read_drum(_) returned given { studied.is_tuned_from(given) }
+      and every read_drum(_) returned given { studied.is_tuned_from(given.drum) }
   }
 
   // What's drawn is all the sand that was asked for, poured with the seed that was asked for.
@@ -187,76 +143,36 @@ fn run(options: Options) {
   claim before Study.pour(_, _, seed) { seed == options.seed }
 
   // It saves only to the two files that were named, and the studied drum's text beside the picture.
-  claim before save(_, path, contents, _, _) {
-    is_named(path, options.out)
-      or is_named(path, options.sound)
+  claim before save(target, contents, _) {
+    is_named(target.path, options.out)
+      or is_named(target.path, options.sound)
       or any Study.new(_, _, _, _, _) returned made {
-        contents == made.drum.tuned_text().bytes
-          and any read_drum(_) returned given { identical(tuned_path(options.out, given), path) }
+        contents == made.drum.tuned_text().bytes and any read_drum(_) returned given {
+          identical(tuned_path(options.out, given.drum), target.path)
+        }
       }
   }
 
   // Before anything is saved, every output has been looked at, and none was the drum file.
-  claim before save(_, _, _, _, _) {
-    not is_drum_file returned true
+  claim before save(_, _, _) {
+    not DrumFile.is_at returned true
       and is_looked_at(options.out?.path())
       and is_looked_at(options.sound?.path())
-      and every read_drum(_) returned given { is_looked_at(tuned_path(options.out, given)) }
+      and every read_drum(_) returned given { is_looked_at(tuned_path(options.out, given.drum)) }
   }
 
-  described = read_drum(options.drum)
-  if tuning.objection(described, options.aims, options.patterns) is some(message) {
+  drum_file = read_drum(options.drum)
+  if tuning.objection(drum_file.drum, options.aims, options.patterns) is some(message) {
     fail Failure.refused(message)
   }
 
-  // Each save looks again, so a place that can't be looked at yet only fails the run in its turn.
-  tuned_file = tuned_path(options.out, described)
-  for (output, place) in [
-    (Output.picture, options.out?.path()),
-    (Output.tuned_drum, tuned_file),
-    (Output.sound, options.sound?.path()),
-  ] {
-    path = place else continue
-    spare_drum_file(output, path, options.drum, described.source) catch io.Error(_) {}
-  }
+  targets = targets_of(options, drum_file.drum)
+  spare_drum_file_in_advance(targets, drum_file)
 
-  study = {
-    tuned = tuning.tune(described, options.aims, options.patterns, options.grid)
-    Study(tuned, options.patterns, options.grid, options.pitches, options.aims)
-  } catch e {
-    fail Failure.refused(match e {
-      SolveError(error) => advice(error)
-      PitchTooHigh(error) => "{error.pitch} is above the listed patterns, which end at {report.format_hertz(error.highest_hertz)} Hz: raise --patterns"
-    })
-  }
-
-  if options.out is some(out) {
-    plates = study.pour(options.grains, options.seed)
-    svg = picture.svg(study, plates, file_name(options.drum))
-    save(:picture, out.path(), svg, options.drum, described.source)
-    if tuned_file is some(path) {
-      if is_same_file(out.path(), path) {
-        fail Failure.refused("the tuned drum would replace the picture")
-      }
-
-      save(:tuned_drum, path, study.drum.tuned_text(), options.drum, described.source)
-    }
-  }
-
-  if options.sound is some(file) {
-    if options.out is some(out) and is_same_file(out.path(), file.path()) {
-      fail Failure.refused("the sound would replace the picture")
-    }
-
-    if tuned_file is some(path) and is_same_file(path, file.path()) {
-      fail Failure.refused("the sound would replace the tuned drum")
-    }
-
-    wav = sound.wav(study.spectrum.patterns) catch _ {
-      fail Failure.refused("a tap on the driving spot makes no sound that can be recorded")
-    }
-
-    save(:sound, file.path(), wav, options.drum, described.source)
+  study = tune_and_study(drum_file.drum, options)
+  for index, target in targets {
+    spare_earlier_outputs(target, targets[..index])
+    save(target, contents_of(target.output, study, options), drum_file)
   }
 
   io.with_stdout(print => print(report.text(study))) catch e {
