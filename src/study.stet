@@ -22,7 +22,12 @@ pub data Entry {
 }
 
 // Whether its waves are so short that it's warned of.
-pub fn Entry.is_rough(self) -> Bool { @wave_steps < membrane.min_wave_steps }
+pub fn Entry.is_rough(self) -> Bool {
+  // So an aim at a pattern with a warning is always unsure.
+  claim if result { @wave_steps < 18.0 }
+
+  @wave_steps < membrane.min_wave_steps
+}
 
 pub type Study {
   pub readonly drum: Drum,
@@ -44,10 +49,7 @@ pub type Study {
   claim every blend in @blends { blend.has_just_the_moving(@spectrum.patterns) }
 
   // An aim's miss is that of the drum in the table. It's unsure just if its pattern's waves are
-  // under 18 steps long, as they are wherever there's a warning.
-  claim every entry in @entries {
-    if entry.is_rough() { entry.wave_steps < 18.0 }
-  }
+  // under 18 steps long.
   claim every outcome in @outcomes {
     outcome.aim.number <= @entries.size
       and outcome.cents == outcome.aim.rounded_miss(listed_pitches(@entries))
