@@ -12,23 +12,73 @@ fn failure(exit_code: Int, message: Str) -> CommandResult {
   CommandResult { exit_code, stderr: "drumhead: {message}\n" }
 }
 
+const quick = "round -n 2 --grid 300 --grains 20"
+
+const outputs = ["sand.svg", "sand.tuned.drum", "tap.wav"]
+
+// Runs a command that has to succeed, and print just this.
+fn expect_output(command: Str, stdout: Str) {
+  expect run_command(command) == CommandResult { exit_code: 0, stdout }
+}
+
+// Runs a command that has to fail with no table and no files, and returns its message.
+fn refusal(exit_code: Int, lines: Str, options: Str) -> Text {
+  write_file("head.drum", lines.replace("; ", "\n"))
+  result = run_command("head.drum -o sand.svg --sound tap.wav {options}")
+  expect result.exit_code == exit_code and result.stdout == ""
+  expect outputs.all(name => read_file_bytes(name) is none)
+  result.stderr
+}
+
+// The lines of the saved picture that hold its sand.
+fn saved_sand() -> List<Text> {
+  page = read_file("sand.svg") else panic("it was saved")
+  page.lines().filter(line => line.contains("class=\"sand\"")).map(line => copy line)
+}
+
+fn sand_from(options: Str) -> List<Text> {
+  expect run_command("round -n 2 --grid 300 {options} -o sand.svg").exit_code == 0
+  saved_sand()
+}
+
+fn tom(tension: Str) -> Text {
+  "# A tom\ncircle 356\n\ntension   {tension}  # the hoop takes 1000..5000\ndrive 90 0\n"
+}
+
+fn oval(grams: Str, tension: Str) -> Text {
+  "ellipse 400 280\r\nweight 0 0\t{grams} 120 # paste\r\ndrive 130 -50\r\ntension {tension}"
+}
+
+// The aim is out of reach, so the tension is the range's highest.
+const quick_tuning = "--aim 1=A5 -n 1 --grid 150 --grains 5"
+
+fn with_tom(scene: fn()) {
+  with_tool(() => {
+    write_file("head.drum", tom("1000..5000"))
+    scene()
+  })
+}
+
 // In theory the ratios are 1, 1.593, 1.593 and 2.136, and the lowest pitch is 231.0 Hz. So coarse a
 // grid comes out a little flat.
 test "it prints a table of pitch ratios and moving regions" with scenarios {
   with_tool(() => {
-    expect run_command("round -n 4 --grid 1000").stdout == """
-      pattern  ratio     Hz  regions  at the drive
-            1  1.000  230.9        1  moves
-            2  1.592  367.6        2  moves
-            3  1.592  367.6        2  still         same pitch as 2
-            4  2.130  491.8        4  moves
-
-      driven at Hz  ratio  strongest patterns
-             230.9  1.000  1 (100%)
-             367.6  1.592  2 (100%)
-             491.8  2.130  4 (100%)
-
+    expect_output(
+      "round -n 4 --grid 1000",
       """
+        pattern  ratio     Hz  regions  at the drive
+              1  1.000  230.9        1  moves
+              2  1.592  367.6        2  moves
+              3  1.592  367.6        2  still         same pitch as 2
+              4  2.130  491.8        4  moves
+
+        driven at Hz  ratio  strongest patterns
+               230.9  1.000  1 (100%)
+               367.6  1.592  2 (100%)
+               491.8  2.130  4 (100%)
+
+        """,
+    )
   })
 }
 
@@ -73,8 +123,6 @@ test "it says what's wrong with a drum or a request" with scenarios {
   })
 }
 
-const quick = "round -n 2 --grid 300 --grains 20"
-
 test "it saves a picture, and still prints the tables" with scenarios {
   with_tool(() => {
     expect run_command("{quick} -o sand.svg") == run_command(quick)
@@ -83,13 +131,6 @@ test "it saves a picture, and still prints the tables" with scenarios {
       and svg.ends_with("</svg>\n")
     expect run_command("{quick} -o nowhere/sand.svg").exit_code == 3
   })
-}
-
-// The lines of the saved picture that hold its sand.
-fn sand_from(options: Str) -> List<Text> {
-  expect run_command("round -n 2 --grid 300 {options} -o sand.svg").exit_code == 0
-  page = read_file("sand.svg") else panic("it was saved")
-  page.lines().filter(line => line.contains("class=\"sand\"")).map(line => copy line)
 }
 
 test "each seed pours its own sand, and the same each time" with scenarios {
@@ -186,26 +227,29 @@ test "a round drum with paste in its middle, driven there, has plates for its ri
   with_tool(() => {
     outline = each("circle 254", "ellipse 254 254")
     write_file("head.drum", "{outline}\nweight 0 0 6.7 138\ndrive 0 0\n")
-    expect run_command("head.drum -o sand.svg").stdout == """
-      pattern  ratio     Hz  regions  at the drive
-            1  1.000  214.5        1  moves
-            2  1.729  370.9        2  still
-            3  1.729  370.9        2  still         same pitch as 2
-            4  2.478  531.6        4  still
-            5  2.478  531.7        4  still         same pitch as 4
-            6  2.613  560.5        2  moves
-            7  3.250  697.3        6  still
-            8  3.250  697.3        6  still         same pitch as 7
-            9  3.385  726.3        4  still
-           10  3.385  726.3        4  still         same pitch as 9
-           11  4.038  866.3        8  still
-           12  4.039  866.5        8  still         same pitch as 11
-
-      driven at Hz  ratio  strongest patterns
-             214.5  1.000  1 (100%)
-             560.5  2.613  6 (100%)
-
+    expect_output(
+      "head.drum -o sand.svg",
       """
+        pattern  ratio     Hz  regions  at the drive
+              1  1.000  214.5        1  moves
+              2  1.729  370.9        2  still
+              3  1.729  370.9        2  still         same pitch as 2
+              4  2.478  531.6        4  still
+              5  2.478  531.7        4  still         same pitch as 4
+              6  2.613  560.5        2  moves
+              7  3.250  697.3        6  still
+              8  3.250  697.3        6  still         same pitch as 7
+              9  3.385  726.3        4  still
+             10  3.385  726.3        4  still         same pitch as 9
+             11  4.038  866.3        8  still
+             12  4.039  866.5        8  still         same pitch as 11
+
+        driven at Hz  ratio  strongest patterns
+               214.5  1.000  1 (100%)
+               560.5  2.613  6 (100%)
+
+        """,
+    )
     expect read_file("sand.svg") is some(svg)
       and svg.count("class=\"sand\"") == 2
       and not svg.contains("may be wrong")
@@ -215,37 +259,43 @@ test "a round drum with paste in its middle, driven there, has plates for its ri
 test "a round drum whose drive or paste is off center moves in other patterns too" with scenarios {
   with_tool(() => {
     write_file("head.drum", "circle 254\nweight 0 0 6.7 138\ndrive 60 0\n")
-    expect run_command("head.drum -n 6 -p 1x").stdout == """
-      pattern  ratio     Hz  regions  at the drive
-            1  1.000  214.5        1  moves
-            2  1.729  370.9        2  moves
-            3  1.729  370.9        2  still         same pitch as 2
-            4  2.478  531.6        4  still
-            5  2.478  531.7        4  moves         same pitch as 4
-            6  2.613  560.5        2  moves
-
-      driven at Hz  ratio  strongest patterns
-             214.5  1.000  1 (100%)
-
+    expect_output(
+      "head.drum -n 6 -p 1x",
       """
+        pattern  ratio     Hz  regions  at the drive
+              1  1.000  214.5        1  moves
+              2  1.729  370.9        2  moves
+              3  1.729  370.9        2  still         same pitch as 2
+              4  2.478  531.6        4  still
+              5  2.478  531.7        4  moves         same pitch as 4
+              6  2.613  560.5        2  moves
+
+        driven at Hz  ratio  strongest patterns
+               214.5  1.000  1 (100%)
+
+        """,
+    )
 
     write_file("head.drum", "circle 254\nweight 20 0 6.7 138\ndrive 0 0\n")
-    expect run_command("head.drum -n 6").stdout == """
-      pattern  ratio     Hz  regions  at the drive
-            1  1.000  216.6        1  moves
-            2  1.725  373.6        2  still
-            3  1.727  374.1        2  moves
-            4  2.465  533.9        4  moves
-            5  2.465  534.0        4  still         same pitch as 4
-            6  2.581  559.1        2  moves
-
-      driven at Hz  ratio  strongest patterns
-             216.6  1.000  1 (100%)
-             374.1  1.727  3 (100%)
-             533.9  2.465  6 (66%), 4 (33%)
-             559.1  2.581  6 (100%)
-
+    expect_output(
+      "head.drum -n 6",
       """
+        pattern  ratio     Hz  regions  at the drive
+              1  1.000  216.6        1  moves
+              2  1.725  373.6        2  still
+              3  1.727  374.1        2  moves
+              4  2.465  533.9        4  moves
+              5  2.465  534.0        4  still         same pitch as 4
+              6  2.581  559.1        2  moves
+
+        driven at Hz  ratio  strongest patterns
+               216.6  1.000  1 (100%)
+               374.1  1.727  3 (100%)
+               533.9  2.465  6 (66%), 4 (33%)
+               559.1  2.581  6 (100%)
+
+        """,
+    )
   })
 }
 
@@ -270,16 +320,19 @@ test "a picture that's named as another format is refused, and nothing is writte
 test "only the end of a picture's name counts" with scenarios {
   with_tool(() => {
     write_file("head.drum", "circle 356\ndrive 0 0\n")
-    expect run_command("head.drum -n 3 -o sand.png.svg").stdout == """
-      pattern  ratio     Hz  regions  at the drive
-            1  1.000  231.0        1  moves
-            2  1.593  368.0        2  still
-            3  1.593  368.0        2  still         same pitch as 2
-
-      driven at Hz  ratio  strongest patterns
-             231.0  1.000  1 (100%)
-
+    expect_output(
+      "head.drum -n 3 -o sand.png.svg",
       """
+        pattern  ratio     Hz  regions  at the drive
+              1  1.000  231.0        1  moves
+              2  1.593  368.0        2  still
+              3  1.593  368.0        2  still         same pitch as 2
+
+        driven at Hz  ratio  strongest patterns
+               231.0  1.000  1 (100%)
+
+        """,
+    )
     expect read_file("sand.png.svg") is some(svg) and svg.starts_with("<svg ")
   })
 }
@@ -310,22 +363,25 @@ test "the warning goes by the heavier of two weights, in the table and the pictu
   with_tool(() => {
     write_file("head.drum", "circle 356\nweight 80 30 1 60\nweight -60 0 10\ndrive 30 -90\n")
     warning = "Patterns from 7 up may be wrong, since their waves are too short for this grid. Raise --grid."
-    expect run_command("head.drum -n 8 -p 1x -o sand.svg").stdout == """
-      pattern  ratio     Hz  regions  at the drive
-            1  1.000  121.6        1  moves
-            2  2.122  258.1        2  moves
-            3  2.832  344.5        2  moves
-            4  2.969  361.1        2  moves
-            5  3.128  380.5        3  moves
-            6  3.286  399.7        3  moves
-            7  3.983  484.4        4  moves
-            8  4.141  503.7        4  moves
-      {warning}
-
-      driven at Hz  ratio  strongest patterns
-             121.6  1.000  1 (100%)
-
+    expect_output(
+      "head.drum -n 8 -p 1x -o sand.svg",
       """
+        pattern  ratio     Hz  regions  at the drive
+              1  1.000  121.6        1  moves
+              2  2.122  258.1        2  moves
+              3  2.832  344.5        2  moves
+              4  2.969  361.1        2  moves
+              5  3.128  380.5        3  moves
+              6  3.286  399.7        3  moves
+              7  3.983  484.4        4  moves
+              8  4.141  503.7        4  moves
+        {warning}
+
+        driven at Hz  ratio  strongest patterns
+               121.6  1.000  1 (100%)
+
+        """,
+    )
     expect read_file("sand.svg") is some(svg) and svg.contains(">{warning}<")
   })
 }
@@ -333,15 +389,15 @@ test "the warning goes by the heavier of two weights, in the table and the pictu
 test "aims with no ranges just report the misses" with scenarios {
   with_tool(() => {
     write_file("head.drum", "ellipse 254 254\nweight 0 0 6.7 138\ndrive 0 0\n")
-    expect run_command("head.drum --aim 1=210 --aim 2=2x") == CommandResult {
-      exit_code: 0,
-      stdout: """
+    expect_output(
+      "head.drum --aim 1=210 --aim 2=2x",
+      """
         pattern 1 at 210: +37 cents, missed
         pattern 2 at 2x: -252 cents, missed
 
         {run_command("head.drum").stdout}
         """,
-    }
+    )
   })
 }
 
@@ -375,15 +431,6 @@ test "an aim is unsure just if its own pattern's waves are short, however near i
   })
 }
 
-// Runs a command that has to fail with no table and no files, and returns its message.
-fn refusal(exit_code: Int, lines: Str, options: Str) -> Text {
-  write_file("head.drum", lines.replace("; ", "\n"))
-  result = run_command("head.drum -o sand.svg --sound tap.wav {options}")
-  expect result.exit_code == exit_code and result.stdout == ""
-  expect ["sand.svg", "sand.tuned.drum", "tap.wav"].all(name => read_file_bytes(name) is none)
-  result.stderr
-}
-
 test "aims that make no sense are a wrong option" with scenarios {
   with_tool(() => {
     (aims, words) = each(
@@ -412,20 +459,23 @@ test "it finds the tension for a note, and shows the drum at that tension" with 
       "head.drum",
       "# A tom\ncircle 356\ntension   1000..5000  # what the hoop can take\ndrive 90 0\n",
     )
-    expect run_command("head.drum --aim 1=A3 -n 3 -p A3 -p F#3 -o sand.svg").stdout == """
-      line 3: tension 2722
-      pattern 1 at A3: +0 cents, met
-
-      pattern  ratio     Hz  regions  at the drive
-            1  1.000  220.0        1  moves
-            2  1.593  350.5        2  moves
-            3  1.593  350.5        2  still         same pitch as 2
-
-      driven at Hz  ratio  strongest patterns
-             220.0  1.000  1 (100%)
-             185.0  0.841  1 (92%), 2 (6%), 4 (1%)
-
+    expect_output(
+      "head.drum --aim 1=A3 -n 3 -p A3 -p F#3 -o sand.svg",
       """
+        line 3: tension 2722
+        pattern 1 at A3: +0 cents, met
+
+        pattern  ratio     Hz  regions  at the drive
+              1  1.000  220.0        1  moves
+              2  1.593  350.5        2  moves
+              3  1.593  350.5        2  still         same pitch as 2
+
+        driven at Hz  ratio  strongest patterns
+               220.0  1.000  1 (100%)
+               185.0  0.841  1 (92%), 2 (6%), 4 (1%)
+
+        """,
+    )
     expect read_file("sand.svg") is some(svg)
       and svg.contains(">line 3: tension 2722<")
       and svg.contains(" at 2722 N/m.")
@@ -435,9 +485,9 @@ test "it finds the tension for a note, and shows the drum at that tension" with 
 test "two aims that pull the tension apart share the miss" with scenarios {
   with_tool(() => {
     write_file("head.drum", "circle 356\ntension 1000..5000\ndrive 90 0\n")
-    expect run_command("head.drum --aim 2=F4 --aim 1=Bb3 -n 3") == CommandResult {
-      exit_code: 0,
-      stdout: """
+    expect_output(
+      "head.drum --aim 2=F4 --aim 1=Bb3 -n 3",
+      """
         line 2: tension 2873
         pattern 2 at F4: +53 cents, missed
         pattern 1 at Bb3: -53 cents, missed
@@ -452,7 +502,7 @@ test "two aims that pull the tension apart share the miss" with scenarios {
                360.1  1.593  2 (100%)
 
         """,
-    }
+    )
   })
 }
 
@@ -472,66 +522,72 @@ test "it finds a tension and a paste together" with scenarios {
       "head.drum",
       "ellipse 400 280\ntension 1000..5000\nweight 0 0 0..10 120\ndrive 130 -50\n",
     )
-    result = run_command("head.drum --aim 1=G3 --aim 2=E4 -n 3 --grid 2500 -p 1x -p E4")
-    expect result.exit_code == 0 and result.stdout == """
-      line 2: tension 2864
-      line 3: weight 0 0 3.96 120
-      pattern 1 at G3: +0 cents, met
-      pattern 2 at E4: +0 cents, met
-
-      pattern  ratio     Hz  regions  at the drive
-            1  1.000  196.0        1  moves
-            2  1.682  329.6        2  moves
-            3  1.889  370.3        2  moves
-
-      driven at Hz  ratio  strongest patterns
-             196.0  1.000  1 (100%)
-             329.6  1.682  2 (100%)
-
+    expect_output(
+      "head.drum --aim 1=G3 --aim 2=E4 -n 3 --grid 2500 -p 1x -p E4",
       """
+        line 2: tension 2864
+        line 3: weight 0 0 3.96 120
+        pattern 1 at G3: +0 cents, met
+        pattern 2 at E4: +0 cents, met
+
+        pattern  ratio     Hz  regions  at the drive
+              1  1.000  196.0        1  moves
+              2  1.682  329.6        2  moves
+              3  1.889  370.3        2  moves
+
+        driven at Hz  ratio  strongest patterns
+               196.0  1.000  1 (100%)
+               329.6  1.682  2 (100%)
+
+        """,
+    )
   })
 }
 
 test "it finds the paste for a ratio" with scenarios {
   with_tool(() => {
     write_file("head.drum", "circle 356\nweight 90 0 0..12 60\ndrive 30 -90\n")
-    result = run_command("head.drum --aim 2=1.6x -n 3 --grid 2500")
-    expect result.exit_code == 0 and result.stdout == """
-      line 2: weight 90 0 5.70 60
-      pattern 2 at 1.6x: +0 cents, met
-
-      pattern  ratio     Hz  regions  at the drive
-            1  1.000  175.9        1  moves
-            2  1.600  281.4        2  moves
-            3  2.031  357.3        2  moves
-
-      driven at Hz  ratio  strongest patterns
-             175.9  1.000  1 (100%)
-             281.4  1.600  2 (100%)
-             357.3  2.031  3 (100%)
-
+    expect_output(
+      "head.drum --aim 2=1.6x -n 3 --grid 2500",
       """
+        line 2: weight 90 0 5.70 60
+        pattern 2 at 1.6x: +0 cents, met
+
+        pattern  ratio     Hz  regions  at the drive
+              1  1.000  175.9        1  moves
+              2  1.600  281.4        2  moves
+              3  2.031  357.3        2  moves
+
+        driven at Hz  ratio  strongest patterns
+               175.9  1.000  1 (100%)
+               281.4  1.600  2 (100%)
+               357.3  2.031  3 (100%)
+
+        """,
+    )
   })
 }
 
 test "a paste that's too small and heavy for the grid leaves its aim unsure" with scenarios {
   with_tool(() => {
     write_file("head.drum", "circle 356\nweight 0 0 0..4 5\ndrive 90 0\n")
-    result = run_command("head.drum --aim 1=147 -n 2 --grid 2500")
-    expect result.exit_code == 0 and result.stdout == """
-      line 2: weight 0 0 4.00 5
-      pattern 1 at 147: +51 cents, unsure
-
-      pattern  ratio     Hz  regions  at the drive
-            1  1.000  151.4        1  moves
-            2  1.943  294.1        2  moves
-      Patterns from 1 up may be wrong, since their waves are too short for this grid. Raise --grid.
-
-      driven at Hz  ratio  strongest patterns
-             151.4  1.000  1 (100%)
-             294.1  1.943  2 (100%)
-
+    expect_output(
+      "head.drum --aim 1=147 -n 2 --grid 2500",
       """
+        line 2: weight 0 0 4.00 5
+        pattern 1 at 147: +51 cents, unsure
+
+        pattern  ratio     Hz  regions  at the drive
+              1  1.000  151.4        1  moves
+              2  1.943  294.1        2  moves
+        Patterns from 1 up may be wrong, since their waves are too short for this grid. Raise --grid.
+
+        driven at Hz  ratio  strongest patterns
+               151.4  1.000  1 (100%)
+               294.1  1.943  2 (100%)
+
+        """,
+    )
   })
 }
 
@@ -556,13 +612,6 @@ test "a range that's refused has its line named" with scenarios {
   })
 }
 
-// The picture's lines with sand in them, and the sound.
-fn sand_and_sound() -> (List<Text>, List<u8>) {
-  page = read_file("sand.svg") else panic("it was saved")
-  sand = page.lines().filter(line => line.contains("class=\"sand\"")).map(line => copy line)
-  (sand, read_file_bytes("tap.wav") else panic("it was saved"))
-}
-
 test "the saved drum, or the chosen lines copied by hand, give the same misses, tables, sand and sound"
     with scenarios {
   with_tool(() => {
@@ -585,7 +634,8 @@ test "the saved drum, or the chosen lines copied by hand, give the same misses, 
     write_file("head.drum", file.join("\n"))
     tuned = run_command("head.drum {options}")
     expect tuned.exit_code == 0 and read_file("head.drum") == file.join("\n")
-    (made, ranges) = (sand_and_sound(), file.count(line => line.contains("..")))
+    (sand, tap) = (saved_sand(), read_file_bytes("tap.wav") else panic("it was saved"))
+    ranges = file.count(line => line.contains(".."))
     for chosen in tuned.stdout.lines()[..ranges] {
       (number, some(line)) = chosen.trim_prefix("line ").cut_text(": ") else panic("it's a line")
       file[(number.to_int() else panic("it has a number")) - 1] = line
@@ -595,18 +645,9 @@ test "the saved drum, or the chosen lines copied by hand, give the same misses, 
     for name in ["head.drum", "sand.tuned.drum"] {
       for output in ["sand.svg", "tap.wav"] { write_file(output, "old") }
       expect run_command("{name} {options}").stdout.lines() == tuned.stdout.lines()[ranges..]
-      expect sand_and_sound() == made and made.0.size == 2
+      expect saved_sand() == sand and sand.size == 2 and read_file_bytes("tap.wav") == tap
     }
   })
-}
-
-// Runs a command that has to succeed, and print these lines and then the rest.
-fn expect_output(command: Str, chosen: Str, rest: Str) {
-  expect run_command(command) == CommandResult { exit_code: 0, stdout: "{chosen}{rest}" }
-}
-
-fn tom(tension: Str) -> Text {
-  "# A tom\ncircle 356\n\ntension   {tension}  # the hoop takes 1000..5000\ndrive 90 0\n"
 }
 
 test "the tuned drum is saved beside its picture, and the next tuning replaces it" with scenarios {
@@ -625,9 +666,9 @@ test "the tuned drum is saved beside its picture, and the next tuning replaces i
              350.5  1.593  2 (100%)
 
       """
-    expect_output("head.drum --aim 1=A3 -n 3 -o sand.svg", "line 4: tension 2722\n", met)
+    expect_output("head.drum --aim 1=A3 -n 3 -o sand.svg", "line 4: tension 2722\n{met}")
     expect read_file("sand.tuned.drum") == tom("2722")
-    expect_output("sand.tuned.drum --aim 1=A3 -n 3", "", met)
+    expect_output("sand.tuned.drum --aim 1=A3 -n 3", met)
 
     missed = """
       pattern 1 at Bb3: -53 cents, missed
@@ -644,14 +685,10 @@ test "the tuned drum is saved beside its picture, and the next tuning replaces i
 
       """
     options = "--aim 1=Bb3 --aim 2=F4 -n 3"
-    expect_output("head.drum {options} -o sand.svg", "line 4: tension 2873\n", missed)
+    expect_output("head.drum {options} -o sand.svg", "line 4: tension 2873\n{missed}")
     expect read_file("sand.tuned.drum") == tom("2873")
-    expect_output("sand.tuned.drum {options}", "", missed)
+    expect_output("sand.tuned.drum {options}", missed)
   })
-}
-
-fn oval(grams: Str, tension: Str) -> Text {
-  "ellipse 400 280\r\nweight 0 0\t{grams} 120 # paste\r\ndrive 130 -50\r\ntension {tension}"
 }
 
 test "the tuned drum goes in the picture's folder, and keeps its line endings" with scenarios {
@@ -675,9 +712,9 @@ test "the tuned drum goes in the picture's folder, and keeps its line endings" w
       """
     options = "--aim 1=G3 --aim 2=E4 -n 3 --grid 2500"
     chosen = "line 2: weight 0 0 3.96 120\nline 4: tension 2864\n"
-    expect_output("head.drum {options} -o out/oval.2.SVG", chosen, tables)
+    expect_output("head.drum {options} -o out/oval.2.SVG", "{chosen}{tables}")
     expect read_file("out/oval.2.tuned.drum") == oval("3.96", "2864")
-    expect_output("out/oval.2.tuned.drum {options}", "", tables)
+    expect_output("out/oval.2.tuned.drum {options}", tables)
   })
 }
 
@@ -686,7 +723,6 @@ test "a drum with no range isn't saved" with scenarios {
     write_file("head.drum", "circle 356\ndrive 90 0\n")
     expect_output(
       "head.drum --aim 1=A3 -n 3 -o sand.svg",
-      "",
       """
         pattern 1 at A3: +84 cents, missed
 
@@ -703,16 +739,6 @@ test "a drum with no range isn't saved" with scenarios {
     )
     expect run_command("sand.tuned.drum")
       == failure(2, "\"sand.tuned.drum\": no such file or folder")
-  })
-}
-
-// The aim is out of reach, so the tension is the range's highest.
-const quick_tuning = "--aim 1=A5 -n 1 --grid 150 --grains 5"
-
-fn with_tom(scene: fn()) {
-  with_tool(() => {
-    write_file("head.drum", tom("1000..5000"))
-    scene()
   })
 }
 
@@ -796,23 +822,20 @@ test "the help mentions the tuned drum" with scenarios {
   with_tool(() => { expect run_command("--help").stdout.contains("X.tuned.drum") })
 }
 
-const open_tom = "circle 356\ndrive 90 0\ntension 1000..5000 # mine\n"
-
 // This machine has no /dev/stdin, so a copy stands in for the pipe. test/run.sh uses a real one.
 test "a range that's put back into the tuned drum survives, and so does the old picture"
     with scenarios {
   with_tool(() => {
-    write_file("t.tuned.drum", open_tom)
+    open = tom("1000..5000")
+    write_file("t.tuned.drum", open)
     write_file("t.svg", "old")
-    write_file("piped", open_tom)
+    write_file("piped", open)
     result = run_command("{each("t.tuned.drum", "piped")} --aim 1=A3 -n 3 -o t.svg")
-    expect read_file("t.tuned.drum") == open_tom and read_file("t.svg") == "old"
+    expect read_file("t.tuned.drum") == open and read_file("t.svg") == "old"
     expect result.exit_code == 1 and result.stdout == "" and result.stderr.contains("t.tuned.drum")
-    expect run_command("t.tuned.drum --aim 1=A3 -n 3").stdout.starts_with("line 3: tension 2722\n")
+    expect run_command("t.tuned.drum --aim 1=A3 -n 3").stdout.starts_with("line 4: tension 2722\n")
   })
 }
-
-const outputs = ["sand.svg", "sand.tuned.drum", "tap.wav"]
 
 test "if any output would replace the drum file, or a file with its text, nothing is written"
     with scenarios {
@@ -859,8 +882,8 @@ test "an aim that the grid can't settle is unsure, though its pattern isn't warn
     write_file("head.drum", "circle 356\nweight 0 0 10 40\ndrive 90 0\ntension 1000..6000\n")
     expect_output(
       "head.drum --aim 9=D5 -n 9 -p 1x",
-      "line 4: tension 3194\n",
       """
+        line 4: tension 3194
         pattern 9 at D5: +0 cents, unsure
 
         pattern  ratio     Hz  regions  at the drive
@@ -885,25 +908,28 @@ test "an aim that the grid can't settle is unsure, though its pattern isn't warn
 test "a round drum's pattern keeps its regions beside one of rings" with scenarios {
   with_tool(() => {
     write_file("head.drum", "circle 356\nweight 0 0 11.7 200\ndrive 125 50\n")
-    expect run_command("head.drum -p 1x").stdout == """
-      pattern  ratio     Hz  regions  at the drive
-            1  1.000  159.6        1  moves
-            2  1.709  272.7        2  moves
-            3  1.709  272.7        2  still         same pitch as 2
-            4  2.430  387.8        4  moves
-            5  2.430  387.8        4  moves         same pitch as 4
-            6  2.572  410.3        2  moves
-            7  3.170  505.8        6  moves
-            8  3.170  505.8        6  still         same pitch as 7
-            9  3.327  530.9        4  moves
-           10  3.327  530.9        4  still         same pitch as 9
-           11  3.923  625.9        8  moves
-           12  3.924  626.2        8  moves         same pitch as 11
-
-      driven at Hz  ratio  strongest patterns
-             159.6  1.000  1 (100%)
-
+    expect_output(
+      "head.drum -p 1x",
       """
+        pattern  ratio     Hz  regions  at the drive
+              1  1.000  159.6        1  moves
+              2  1.709  272.7        2  moves
+              3  1.709  272.7        2  still         same pitch as 2
+              4  2.430  387.8        4  moves
+              5  2.430  387.8        4  moves         same pitch as 4
+              6  2.572  410.3        2  moves
+              7  3.170  505.8        6  moves
+              8  3.170  505.8        6  still         same pitch as 7
+              9  3.327  530.9        4  moves
+             10  3.327  530.9        4  still         same pitch as 9
+             11  3.923  625.9        8  moves
+             12  3.924  626.2        8  moves         same pitch as 11
+
+        driven at Hz  ratio  strongest patterns
+               159.6  1.000  1 (100%)
+
+        """,
+    )
   })
 }
 
@@ -911,26 +937,29 @@ test "a round drum's patterns with one and three still diameters keep their regi
     with scenarios {
   with_tool(() => {
     write_file("head.drum", "circle 356\nweight 0 0 12.6 60\nweight 0 0 16.9 40\ndrive 0 0\n")
-    expect run_command("head.drum").stdout == """
-      pattern  ratio     Hz  regions  at the drive
-            1  1.000  81.47        1  moves
-            2  2.648  215.7        2  still
-            3  2.648  215.7        2  still         same pitch as 2
-            4  3.630  295.7        2  moves
-            5  4.343  353.8        4  still
-            6  4.345  354.0        4  still         same pitch as 5
-            7  4.633  377.5        4  still
-            8  4.633  377.5        4  still         same pitch as 7
-            9  4.728  385.2        3  moves
-           10  5.922  482.5        6  still
-           11  5.922  482.5        6  still         same pitch as 10
-           12  5.942  484.1        6  still
-
-      driven at Hz  ratio  strongest patterns
-             81.47  1.000  1 (100%)
-             295.7  3.630  4 (100%)
-             385.2  4.728  9 (100%)
-
+    expect_output(
+      "head.drum",
       """
+        pattern  ratio     Hz  regions  at the drive
+              1  1.000  81.47        1  moves
+              2  2.648  215.7        2  still
+              3  2.648  215.7        2  still         same pitch as 2
+              4  3.630  295.7        2  moves
+              5  4.343  353.8        4  still
+              6  4.345  354.0        4  still         same pitch as 5
+              7  4.633  377.5        4  still
+              8  4.633  377.5        4  still         same pitch as 7
+              9  4.728  385.2        3  moves
+             10  5.922  482.5        6  still
+             11  5.922  482.5        6  still         same pitch as 10
+             12  5.942  484.1        6  still
+
+        driven at Hz  ratio  strongest patterns
+               81.47  1.000  1 (100%)
+               295.7  3.630  4 (100%)
+               385.2  4.728  9 (100%)
+
+        """,
+    )
   })
 }
