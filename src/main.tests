@@ -1,4 +1,5 @@
-// These tests run the real main on a simulated machine.
+// These tests run the real main on a simulated machine. So do those in saving.tests,
+// main_aims.tests and main_round.tests, which share the helpers here.
 import server/scenarios { CommandResult, read_file, read_file_bytes, run_command, write_file }
 
 pub fn with_tool(scene: fn()) {
@@ -28,6 +29,8 @@ fn sand_from(options: Str) -> List<Text> {
   expect run_command("round -n 2 --grid 300 {options} -o sand.svg").exit_code == 0
   saved_sand()
 }
+
+// The tables.
 
 // In theory the ratios are 1, 1.593, 1.593 and 2.136, and the lowest pitch is 231.0 Hz. So coarse a
 // grid comes out a little flat.
@@ -73,25 +76,7 @@ test "a drive that moves nothing is reported" with scenarios {
   })
 }
 
-test "it says what's wrong with a drum or a request" with scenarios {
-  with_tool(() => {
-    write_file("typo", "circle 356\ndrive 60\n")
-    write_file("strip", "rectangle 10000 1\ndrive 0 0\n")
-    expect run_command("typo") == failure(1, "typo:2: expected drive X Y")
-    expect run_command("strip")
-      == failure(1, "the outline is too narrow for this grid: raise --grid")
-    expect run_command("round -n 4000000000 --grid 100").stderr.contains("lower --patterns")
-    expect run_command("round -n 4 --grid 1000 -p 2.130x").exit_code == 0
-    expect run_command("round -n 4 --grid 1000 -p 500")
-      == failure(1, "500Hz is above the listed patterns, which end at 491.8 Hz: raise --patterns")
-    expect run_command("round -n 4 --grid 1000 -p C#5")
-      == failure(1, "C#5 is above the listed patterns, which end at 491.8 Hz: raise --patterns")
-    expect run_command("round -p H4").stderr.contains("such as 440 or 1.59x")
-    expect run_command("x") == failure(2, "\"x\": no such file or folder")
-    expect run_command("round -n 0").exit_code == 2
-    expect run_command("--help").stdout.contains("usage")
-  })
-}
+// The sand.
 
 test "each seed pours its own sand, and the same each time" with scenarios {
   with_tool(() => {
@@ -109,115 +94,13 @@ test "it pours as many grains as are asked for, at each pitch" with scenarios {
   })
 }
 
+// Warnings.
+
 // In theory pattern 7 is at 523 Hz. On this grid, one point carries nearly all of the weight.
 test "it warns if a weight is too small and heavy for the grid" with scenarios {
   with_tool(() => {
     write_file("magnet", "circle 356\ndrive 125 50\nweight 0 0 5 5\n")
     expect run_command("magnet -n 7 --grid 1000").stdout.contains("Raise --grid")
-  })
-}
-
-// A thorough run damages this file, to look for a panic anywhere from reading it to saving.
-test "a drum file with an outline of its own, weights and a skin goes all the way through"
-    with scenarios {
-  with_tool(() => {
-    write_file(
-      "pear",
-      """
-        # A pear, with a corner for its stalk.
-        corner 0 180
-        curve -110.5 -20
-        curve 0 -120
-        curve 110.5 -20
-
-        weight 30 -40 0.5
-        weight -20 10 2 60  # paste
-        skin 300
-        tension 2500
-        drive 40 20
-        """,
-    )
-    expect run_command(
-      "pear -n 1 --grid 150 --grains 5 -p 0.9x -o sand.svg --sound tap.wav"
-    ).exit_code == 0
-    expect read_file("sand.svg")?.count("h0") == 5
-  })
-}
-
-test "a round drum with paste in its middle, driven there, has plates for its rings alone"
-    with scenarios {
-  with_tool(() => {
-    outline = each("circle 254", "ellipse 254 254")
-    write_file("head.drum", "{outline}\nweight 0 0 6.7 138\ndrive 0 0\n")
-    expect_output(
-      "head.drum -o sand.svg",
-      """
-        pattern  ratio     Hz  regions  at the drive
-              1  1.000  214.5        1  moves
-              2  1.729  370.9        2  still
-              3  1.729  370.9        2  still         same pitch as 2
-              4  2.478  531.6        4  still
-              5  2.478  531.7        4  still         same pitch as 4
-              6  2.613  560.5        2  moves
-              7  3.250  697.3        6  still
-              8  3.250  697.3        6  still         same pitch as 7
-              9  3.385  726.3        4  still
-             10  3.385  726.3        4  still         same pitch as 9
-             11  4.038  866.3        8  still
-             12  4.039  866.5        8  still         same pitch as 11
-
-        driven at Hz  ratio  strongest patterns
-               214.5  1.000  1 (100%)
-               560.5  2.613  6 (100%)
-
-        """,
-    )
-    expect read_file("sand.svg") is some(svg)
-      and svg.count("class=\"sand\"") == 2
-      and not svg.contains("may be wrong")
-  })
-}
-
-test "a round drum whose drive or paste is off center moves in other patterns too" with scenarios {
-  with_tool(() => {
-    write_file("head.drum", "circle 254\nweight 0 0 6.7 138\ndrive 60 0\n")
-    expect_output(
-      "head.drum -n 6 -p 1x",
-      """
-        pattern  ratio     Hz  regions  at the drive
-              1  1.000  214.5        1  moves
-              2  1.729  370.9        2  moves
-              3  1.729  370.9        2  still         same pitch as 2
-              4  2.478  531.6        4  still
-              5  2.478  531.7        4  moves         same pitch as 4
-              6  2.613  560.5        2  moves
-
-        driven at Hz  ratio  strongest patterns
-               214.5  1.000  1 (100%)
-
-        """,
-    )
-
-    write_file("head.drum", "circle 254\nweight 20 0 6.7 138\ndrive 0 0\n")
-    expect_output(
-      "head.drum -n 6",
-      """
-        pattern  ratio     Hz  regions  at the drive
-              1  1.000  216.6        1  moves
-              2  1.725  373.6        2  still
-              3  1.727  374.1        2  moves
-              4  2.465  533.9        4  moves
-              5  2.465  534.0        4  still         same pitch as 4
-              6  2.581  559.1        2  moves
-
-        driven at Hz  ratio  strongest patterns
-               216.6  1.000  1 (100%)
-               374.1  1.727  3 (100%)
-               533.9  2.465  6 (66%), 4 (33%)
-               559.1  2.581  6 (100%)
-
-        """,
-    )
   })
 }
 
@@ -257,61 +140,51 @@ test "the warning goes by the heavier of two weights, in the table and the pictu
   })
 }
 
-test "a round drum's pattern keeps its regions beside one of rings" with scenarios {
+// Reading a drum and a request.
+
+test "it says what's wrong with a drum or a request" with scenarios {
   with_tool(() => {
-    write_file("head.drum", "circle 356\nweight 0 0 11.7 200\ndrive 125 50\n")
-    expect_output(
-      "head.drum -p 1x",
-      """
-        pattern  ratio     Hz  regions  at the drive
-              1  1.000  159.6        1  moves
-              2  1.709  272.7        2  moves
-              3  1.709  272.7        2  still         same pitch as 2
-              4  2.430  387.8        4  moves
-              5  2.430  387.8        4  moves         same pitch as 4
-              6  2.572  410.3        2  moves
-              7  3.170  505.8        6  moves
-              8  3.170  505.8        6  still         same pitch as 7
-              9  3.327  530.9        4  moves
-             10  3.327  530.9        4  still         same pitch as 9
-             11  3.923  625.9        8  moves
-             12  3.924  626.2        8  moves         same pitch as 11
-
-        driven at Hz  ratio  strongest patterns
-               159.6  1.000  1 (100%)
-
-        """,
-    )
+    write_file("typo", "circle 356\ndrive 60\n")
+    write_file("strip", "rectangle 10000 1\ndrive 0 0\n")
+    expect run_command("typo") == failure(1, "typo:2: expected drive X Y")
+    expect run_command("strip")
+      == failure(1, "the outline is too narrow for this grid: raise --grid")
+    expect run_command("round -n 4000000000 --grid 100").stderr.contains("lower --patterns")
+    expect run_command("round -n 4 --grid 1000 -p 2.130x").exit_code == 0
+    expect run_command("round -n 4 --grid 1000 -p 500")
+      == failure(1, "500Hz is above the listed patterns, which end at 491.8 Hz: raise --patterns")
+    expect run_command("round -n 4 --grid 1000 -p C#5")
+      == failure(1, "C#5 is above the listed patterns, which end at 491.8 Hz: raise --patterns")
+    expect run_command("round -p H4").stderr.contains("such as 440 or 1.59x")
+    expect run_command("x") == failure(2, "\"x\": no such file or folder")
+    expect run_command("round -n 0").exit_code == 2
+    expect run_command("--help").stdout.contains("usage")
   })
 }
 
-test "a round drum's patterns with one and three still diameters keep their regions"
+// A thorough run damages this file, to look for a panic anywhere from reading it to saving.
+test "a drum file with an outline of its own, weights and a skin goes all the way through"
     with scenarios {
   with_tool(() => {
-    write_file("head.drum", "circle 356\nweight 0 0 12.6 60\nweight 0 0 16.9 40\ndrive 0 0\n")
-    expect_output(
-      "head.drum",
+    write_file(
+      "pear",
       """
-        pattern  ratio     Hz  regions  at the drive
-              1  1.000  81.47        1  moves
-              2  2.648  215.7        2  still
-              3  2.648  215.7        2  still         same pitch as 2
-              4  3.630  295.7        2  moves
-              5  4.343  353.8        4  still
-              6  4.345  354.0        4  still         same pitch as 5
-              7  4.633  377.5        4  still
-              8  4.633  377.5        4  still         same pitch as 7
-              9  4.728  385.2        3  moves
-             10  5.922  482.5        6  still
-             11  5.922  482.5        6  still         same pitch as 10
-             12  5.942  484.1        6  still
+        # A pear, with a corner for its stalk.
+        corner 0 180
+        curve -110.5 -20
+        curve 0 -120
+        curve 110.5 -20
 
-        driven at Hz  ratio  strongest patterns
-               81.47  1.000  1 (100%)
-               295.7  3.630  4 (100%)
-               385.2  4.728  9 (100%)
-
+        weight 30 -40 0.5
+        weight -20 10 2 60  # paste
+        skin 300
+        tension 2500
+        drive 40 20
         """,
     )
+    expect run_command(
+      "pear -n 1 --grid 150 --grains 5 -p 0.9x -o sand.svg --sound tap.wav"
+    ).exit_code == 0
+    expect read_file("sand.svg")?.count("h0") == 5
   })
 }
