@@ -10,13 +10,20 @@ fn failure(exit_code: Int, message: Str) -> CommandResult {
   CommandResult { exit_code, stderr: "drumhead: {message}\n" }
 }
 
-const quick = "round -n 2 --grid 300 --grains 20"
-
-pub const outputs = ["sand.svg", "sand.tuned.drum", "tap.wav"]
+const outputs = ["sand.svg", "sand.tuned.drum", "tap.wav"]
 
 // Runs a command that has to succeed, and print just this.
 pub fn expect_output(command: Str, stdout: Str) {
   expect run_command(command) == CommandResult { exit_code: 0, stdout }
+}
+
+// Runs a command that has to fail with no table and no files, and returns its message.
+pub fn refusal(exit_code: Int, lines: Str, options: Str) -> Text {
+  write_file("head.drum", lines.replace("; ", "\n"))
+  result = run_command("head.drum -o sand.svg --sound tap.wav {options}")
+  expect result.exit_code == exit_code and result.stdout == ""
+  expect outputs.all(name => read_file_bytes(name) is none)
+  result.stderr
 }
 
 // The lines of the saved picture that hold its sand.
@@ -66,6 +73,84 @@ test "it blends each pitch that's asked for, in that order" with scenarios {
              100.0  0.433  1 (94%), 6 (6%)
 
       """
+  })
+}
+
+test "a drum of its own outline is driven at a ratio or a note, and tapped" with scenarios {
+  with_tool(() => {
+    write_file(
+      "head.drum",
+      """
+        # A four-sided head, with putty.
+        corner 0 0
+        corner 400 0
+        corner 340 260
+        corner 50 200
+        weight 250 120 2 60
+        skin 300
+        tension 2500
+        drive 110 70
+        """,
+    )
+    expect_output(
+      "head.drum -n 5 -p 1x -p B3 -p 1.8x --sound tap.wav",
+      """
+        pattern  ratio     Hz  regions  at the drive
+              1  1.000  205.8        1  moves
+              2  1.528  314.3        2  moves
+              3  1.947  400.5        2  moves
+              4  2.078  427.6        3  moves
+              5  2.309  475.0        4  moves
+
+        driven at Hz  ratio  strongest patterns
+               205.8  1.000  1 (100%)
+               246.9  1.200  2 (66%), 1 (27%), 5 (3%)
+               370.4  1.800  2 (54%), 3 (18%), 4 (17%)
+
+        """,
+    )
+    expect read_file_bytes("tap.wav") is not none
+  })
+}
+
+test "with no pitch asked for, it blends just those that the drive can sound" with scenarios {
+  with_tool(() => {
+    write_file("head.drum", "rectangle 400 270\ndrive 0 50\n")
+    expect_output(
+      "head.drum -n 4",
+      """
+        pattern  ratio     Hz  regions  at the drive
+              1  1.000  240.0        1  moves
+              2  1.392  334.2        2  still
+              3  1.749  419.8        2  moves
+              4  1.872  449.2        3  moves
+
+        driven at Hz  ratio  strongest patterns
+               240.0  1.000  1 (100%)
+               419.8  1.749  3 (100%)
+               449.2  1.872  4 (100%)
+
+        """,
+    )
+  })
+}
+
+test "beside the rim, even the lowest pattern is motionless and stays out" with scenarios {
+  with_tool(() => {
+    write_file("head.drum", "circle 356\ndrive 177 0\n")
+    expect_output(
+      "head.drum -n 3 -p 1x",
+      """
+        pattern  ratio     Hz  regions  at the drive
+              1  1.000  231.0        1  still
+              2  1.593  368.0        2  moves
+              3  1.593  368.0        2  still         same pitch as 2
+
+        driven at Hz  ratio  strongest patterns
+               231.0  1.000  2 (61%), 4 (20%), 7 (11%)
+
+        """,
+    )
   })
 }
 
@@ -159,6 +244,18 @@ test "it says what's wrong with a drum or a request" with scenarios {
     expect run_command("x") == failure(2, "\"x\": no such file or folder")
     expect run_command("round -n 0").exit_code == 2
     expect run_command("--help").stdout.contains("usage")
+  })
+}
+
+test "a crossed outline, paste up to a curved rim, or a pitch that's too high leaves no files"
+    with scenarios {
+  with_tool(() => {
+    (lines, options, words) = each(
+      ("corner 0 0; corner 300 200; corner 300 0; corner 0 200; drive 30 100", "", "crosses"),
+      ("circle 356; drive 90 0; weight 0 0 5 356", "", "head.drum:3"),
+      ("circle 356; drive 90 0", "-n 3 -p A4", "--patterns"),
+    )
+    expect refusal(1, lines, options).contains(words)
   })
 }
 

@@ -1,15 +1,6 @@
 // The command's aims and ranges, from its options to what it prints.
-import server/scenarios { read_file, read_file_bytes, run_command, write_file }
-import ./main { expect_output, outputs, with_tool }
-
-// Runs a command that has to fail with no table and no files, and returns its message.
-fn refusal(exit_code: Int, lines: Str, options: Str) -> Text {
-  write_file("head.drum", lines.replace("; ", "\n"))
-  result = run_command("head.drum -o sand.svg --sound tap.wav {options}")
-  expect result.exit_code == exit_code and result.stdout == ""
-  expect outputs.all(name => read_file_bytes(name) is none)
-  result.stderr
-}
+import server/scenarios { read_file, run_command, write_file }
+import ./main { expect_output, refusal, with_tool }
 
 // Verdicts.
 

@@ -4,6 +4,8 @@ import server/scenarios {
 }
 import ./fixtures
 
+const quick = "round -n 2 --grid 300 --grains 20"
+
 fn tom(tension: Str) -> Text {
   "# A tom\ncircle 356\n\ntension   {tension}  # the hoop takes 1000..5000\ndrive 90 0\n"
 }
@@ -30,7 +32,8 @@ test "it saves a picture, and still prints the tables" with scenarios {
     expect read_file("sand.svg") is some(svg)
       and svg.starts_with("<svg ")
       and svg.ends_with("</svg>\n")
-    expect run_command("{quick} -o nowhere/sand.svg").exit_code == 3
+    lost = run_command("{quick} -o nowhere/sand.svg")
+    expect lost.exit_code == 3 and lost.stdout == "" and lost.stderr.contains("nowhere")
   })
 }
 
@@ -48,6 +51,7 @@ test "it saves a sound, but not over the picture, and not a silent one" with sce
     expect read_file_bytes("tap.wav")?.size == 44 + 3 * 44_100 * 2
     expect run_command("{quick} -o both --sound ./both")
       == failure(1, "the sound would replace the picture")
+    expect read_file("both") is some(svg) and svg.starts_with("<svg ")
     write_file("round", "rectangle 400 400\ndrive 199.99 199.99\n")
     expect run_command("{quick} --sound tap.wav")
       == failure(1, "a tap on the driving spot makes no sound that can be recorded")
