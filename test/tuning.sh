@@ -3,10 +3,9 @@
 set -eu
 
 aims='--aim 2=D5 --aim 4=A5 --aim 5=A5 --aim 7=D6 --aim 9=D6'
-tabla=$(dirname "$0")/../examples/tabla.drum
+tabla=$(dirname "$0")/../examples/tuning/tabla.drum
 mkdir open chosen
-sed 's/3300/2000..6000/; s/2\.6/0..5/; s/1\.6/0..5/' "$tabla" > open/tabla.drum
-timeout 60 "$PROGRAM" open/tabla.drum $aims -o open/sand.svg --sound open/tap.wav > open/out
+timeout 60 "$PROGRAM" "$tabla" $aims -o open/sand.svg --sound open/tap.wav > open/out
 
 head -n 9 open/out > opening
 diff - opening <<'END'
@@ -23,7 +22,7 @@ END
 
 # The saved drum has the chosen lines, and with them all else is the same. The drawings only move up
 # the page.
-sed 's/3300/3524/; s/2\.6/3.43/; s/1\.6/0.78/' "$tabla" | cmp - open/sand.tuned.drum
+sed 's/2000\.\.6000/3524/; s/0\.\.5 70/3.43 70/; s/0\.\.5 50/0.78 50/' "$tabla" | cmp - open/sand.tuned.drum
 "$PROGRAM" open/sand.tuned.drum $aims -o chosen/sand.svg --sound chosen/tap.wav > chosen/out
 tail -n +4 open/out | diff - chosen/out
 cmp open/tap.wav chosen/tap.wav
