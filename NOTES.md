@@ -53,8 +53,8 @@
 - Every pitch is drawn as if the drive were turned up to the same widest swing of the solved patterns,
   so that the sharp peak at the driving spot doesn't blur the lines. If none of those moves there, it
   goes by the whole motion.
-- The rim is a still line too, so sand gathers along it. A grain's center is what's inside, and the
-  part of its dot that would overlap the hoop is cut off.
+- A grain's center is what's inside the outline. The part of its dot that would overlap the hoop is cut
+  off.
 - The skin's loss factor is 0.004, for both the blend and the sound.
 - In the sound, a pattern is as loud as the square of its motion at the driving spot, over the mass
   that it moves.
@@ -73,8 +73,8 @@
 - A mistake in the drum file is reported first, then one in how the aims fit it, and then an output that
   would replace the drum file. All three come before any tuning. A pitch after `-p` that's too high is
   only found once the drum is tuned.
-- The picture is saved first, then the tuned drum, and then the sound. None may replace another. If one
-  is refused or can't be saved, the run ends there, and those before it stay.
+- The picture is saved first, then the tuned drum, and then the sound. If one is refused or can't be
+  saved, the run ends there, and those before it stay.
 - An output isn't saved over a file of the drum file's size that can't be read, since it may be a copy.
 - The tuned drum isn't saved through a symbolic link at its name, since you didn't name the file that
   the link leads to. The run fails instead.
